@@ -1,0 +1,15 @@
+# Notes
+
+## Open questions about the spec
+- **What is a record, and what is an output?** The spec speaks of "value limits" and "output ranges", so each is one number. A function with several outputs has to be reduced to one by its caller.
+- **Which definitions of "one record" can be chosen?** The two usual ones: a record is added or removed (the default, as in the spec's second paragraph), or a record is replaced.
+- **What is "the claimed bound"?** An epsilon, with a delta that is 0 unless it's given. The leakage that's reported is a lower bound on epsilon at that delta.
+
+## Rules that must always hold
+1. The two datasets that my function is tried on differ by exactly one record, under the definition that I chose.
+2. My function never gets a record outside the value limits that I gave.
+3. A run that helped to choose the output range is never counted to confirm it.
+4. I'm told of a violation only if the confidence bound exceeds my claim.
+5. The bound is above my function's true leakage no more often than the confidence allows.
+6. Finding no violation is never called proof.
+7. The datasets, the range and the counts in a report are the ones that its bound came from.
