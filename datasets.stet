@@ -1,0 +1,130 @@
+// Makes up the pairs of neighboring datasets that a function is tried on.
+
+import random { Rng }
+
+// What it means for two datasets to differ by one record.
+pub type Neighbors = add_or_remove | replace
+
+// The values that a record may have, including both ends.
+pub data Limits { low: F64, high: F64, whole_numbers: Bool = false }
+
+pub fn Limits.is_valid(self) -> Bool {
+  @low.is_finite() and @high.is_finite() and @allows(@low) and @allows(@high)
+}
+
+pub fn Limits.allows(self, record: F64) -> Bool {
+  @low <= record <= @high and (not @whole_numbers or record.floor() == record)
+}
+
+// Returns the allowed value that's nearest to this fraction of the way from low to high.
+fn Limits.value_at(self, fraction: F64) -> F64 {
+  require @is_valid(), 0.0 <= fraction <= 1.0
+  claim @allows(result)
+
+  // The ends are weighted separately, since high - low may overflow.
+  exact = @low * (1.0 - fraction) + @high * fraction
+  value = if @whole_numbers { exact.round() } else { exact }
+
+  // Rounding can land just outside.
+  if value >= @high { @high } else if value > @low { value } else { @low }
+}
+
+pub data Pair { first: List<F64>, second: List<F64> }
+
+pub fn Pair.swapped(self) -> Pair { Pair { first: @second, second: @first } }
+
+// Whether the datasets differ by exactly one record, and have only records within the limits.
+pub spec fn Pair.is_fair(self, neighbors: Neighbors, limits: Limits) -> Bool {
+  differ_by_one = match neighbors {
+    :add_or_remove => has_one_more(@first, @second) or has_one_more(@second, @first)
+    :replace => has_one_replaced(@first, @second)
+  }
+
+  differ_by_one and is_within(@first, limits) and is_within(@second, limits)
+}
+
+spec fn has_one_more(larger: [F64], smaller: [F64]) -> Bool {
+  any at in 0..larger.size { identical(larger.without(at), smaller) }
+}
+
+spec fn has_one_replaced(first: [F64], second: [F64]) -> Bool {
+  first.size == second.size and any at in 0..first.size {
+    first[at] != second[at] and identical(first.without(at), second.without(at))
+  }
+}
+
+pub spec fn is_within(records: [F64], limits: Limits) -> Bool {
+  every record in records { limits.allows(record) }
+}
+
+// Returns the pairs to try, none of them twice. A size counts the records of the larger dataset.
+// There are no pairs if a record has to be replaced and the limits allow only one value.
+pub fn neighboring_pairs(
+  neighbors: Neighbors,
+  limits: Limits,
+  sizes: [Int],
+  edit rng: Rng,
+) -> List<Pair> {
+  require limits.is_valid(), sizes.all(size => size >= 1)
+  claim every pair in result { pair.is_fair(neighbors, limits) }
+
+  var pairs = List<Pair>()
+  for size in sizes {
+    for others in backgrounds(limits, size - 1, edit rng) {
+      // A function that cuts its input short, or weights it by order, treats the ends differently.
+      for at in [0, others.size] {
+        for pair in pairs_around(others, at, neighbors, limits) { pairs.push_unique(pair) }
+      }
+    }
+  }
+
+  pairs
+}
+
+// Returns lists of the records that both datasets of a pair share. One record moves a mean most
+// when the others are all at the far limit, and a median when they're split between the limits.
+fn backgrounds(limits: Limits, size: Size, edit rng: Rng) -> List<List<F64>> {
+  require limits.is_valid()
+  claim every records in result { is_within(records, limits) }
+
+  [
+    List.filled(size, limits.low),
+    List.filled(size, limits.high),
+    List.filled(size, limits.value_at(0.5)),
+    List.filled_by(size, at => if at < size / 2 { limits.low } else { limits.high }),
+    List.filled_by(size, _ => limits.value_at(rng.float())),
+  ]
+}
+
+// Returns pairs that share `others`, and differ in a record at the position `at`.
+fn pairs_around(others: [F64], at: Size, neighbors: Neighbors, limits: Limits) -> List<Pair> {
+  require limits.is_valid(), at <= others.size
+  claim if is_within(others, limits) {
+    every pair in result { pair.is_fair(neighbors, limits) }
+  }
+
+  (low, middle, high) = (limits.low, limits.value_at(0.5), limits.high)
+  var pairs = List<Pair>()
+  match neighbors {
+    :add_or_remove => for added in [high, low, middle] {
+      pairs.push(Pair { first: with_record(others, at, added), second: others })
+    }
+    :replace => for (one, other) in [(high, low), (middle, low), (high, middle)] {
+      if one == other { continue }
+      pairs.push(Pair {
+        first: with_record(others, at, one),
+        second: with_record(others, at, other),
+      })
+    }
+  }
+
+  pairs
+}
+
+fn with_record(others: [F64], at: Size, record: F64) -> List<F64> {
+  require at <= others.size
+
+  var records = copy others
+  records.insert(at, record)
+  records
+}
