@@ -1,0 +1,92 @@
+// Runs the function that's being audited.
+//
+// The runs of an audit are numbered, and each gets the stream of random numbers with its number. So
+// no run replays an earlier one, even if the function works on a copy of its generator.
+
+import random { Rng }
+import ./datasets { Pair }
+import ./events { Event }
+import ./leakage { Counts }
+
+// A copy would repeat the numbers of the original.
+pub unique type Runner { seed: u64, next_number: Int }
+
+pub fn Runner.new(edit rng: Rng) -> Runner { Runner { seed: rng.next(), next_number: 0 } }
+
+// Returns the outputs of new runs on one dataset.
+pub fn Runner.sample<E>(
+  edit self,
+  noisy: fn([F64], edit Rng) -> F64 fails E,
+  dataset: [F64],
+  runs: Int,
+) -> List<F64> fails E {
+  var outputs = List<F64>()
+  for _ in 0..runs { outputs.push(@run_next(noisy, dataset)) }
+  outputs
+}
+
+// Counts how often the event happens in new runs on each dataset.
+pub fn Runner.count<E>(
+  edit self,
+  noisy: fn([F64], edit Rng) -> F64 fails E,
+  pair: Pair,
+  event: Event,
+  runs: Int,
+) -> Counts fails E {
+  require runs >= 1
+
+  // The counts are of runs that this call made, and of nothing else.
+  claim if succeeds {
+    result.runs == runs
+      and run.calls.size == 2 * runs
+      and result.first_hits == hits_among(run.calls[..runs], event)
+      and result.second_hits == hits_among(run.calls[runs..], event)
+  }
+
+  claim before run(_, dataset, _, _) {
+    identical(dataset, if run.calls.size < runs { pair.first } else { pair.second })
+  }
+
+  first_hits = @hits(noisy, pair.first, event, runs)
+  second_hits = @hits(noisy, pair.second, event, runs)
+  Counts { runs, first_hits, second_hits }
+}
+
+pub spec fn hits_among(calls: [CallOf<run>], event: Event) -> Int {
+  calls.count(call => call.result is some(output) and event.has(output))
+}
+
+fn Runner.hits<E>(
+  edit self,
+  noisy: fn([F64], edit Rng) -> F64 fails E,
+  dataset: [F64],
+  event: Event,
+  runs: Int,
+) -> Int fails E {
+  claim if succeeds { run.calls.size == max(runs, 0) and result == hits_among(run.calls, event) }
+
+  var hits = 0
+  for _ in 0..runs {
+    if event.has(@run_next(noisy, dataset)) { hits += 1 }
+  }
+
+  hits
+}
+
+fn Runner.run_next<E>(edit self, noisy: fn([F64], edit Rng) -> F64 fails E, dataset: [F64]) -> F64
+    fails E {
+  number = @next_number
+  @next_number += 1
+  run(noisy, dataset, @seed, number)
+}
+
+// Every run goes through here, so that claims can speak of the runs as this function's calls.
+pub fn run<E>(
+  noisy: fn([F64], edit Rng) -> F64 fails E,
+  dataset: [F64],
+  seed: u64,
+  number: Int,
+) -> F64 fails E {
+  var rng = random.stream(seed, number)
+  noisy(dataset, edit rng)
+}
