@@ -63,7 +63,9 @@ fn Runner.hits<E>(
   event: Event,
   runs: Int,
 ) -> Int fails E {
-  claim if succeeds { run.calls.size == max(runs, 0) and result == hits_among(run.calls, event) }
+  claim if succeeds {
+    run.calls.size == max(runs, 0) and result == hits_among(run.calls, event)
+  }
 
   var hits = 0
   for _ in 0..runs {

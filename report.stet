@@ -1,0 +1,97 @@
+// What an audit found, and the words for it.
+
+import ./datasets { Pair }
+import ./events { Event }
+import ./leakage { Counts }
+
+// A claim of (epsilon, delta)-differential privacy.
+pub data Privacy { epsilon: F64, delta: F64 = 0.0 }
+
+// No case says that a function is private, since no number of runs could show that.
+pub type Verdict = violation | no_violation_found
+
+pub type Report {
+  pub readonly verdict: Verdict,
+  // With this confidence, the function's true epsilon at the claimed delta is at least lower_bound.
+  pub readonly lower_bound: F64,
+  pub readonly confidence: F64,
+  pub readonly claimed: Privacy,
+  // The highest lower_bound that this many runs could have given.
+  pub readonly detection_limit: F64,
+  // The search expected the event to be likelier on the pair's first dataset.
+  pub readonly pair: Pair,
+  pub readonly event: Event,
+  pub readonly counts: Counts,
+}
+  claim (@verdict is :violation) == (@lower_bound > @claimed.epsilon)
+  claim 0.0 <= @claimed.delta < 1.0 and 0.0 < @confidence < 1.0
+  claim identical(@lower_bound, leakage.lower_bound(@counts, @claimed.delta, @confidence))
+
+// Judges a claim by the counts of the confirming runs.
+pub fn judge(
+  claimed: Privacy,
+  confidence: F64,
+  take pair: Pair,
+  event: Event,
+  counts: Counts,
+) -> Report {
+  require 0.0 <= claimed.delta < 1.0, 0.0 < confidence < 1.0
+
+  lower_bound = leakage.lower_bound(counts, claimed.delta, confidence)
+  verdict: Verdict = if lower_bound > claimed.epsilon { :violation } else { :no_violation_found }
+  detection_limit = leakage.detection_limit(counts.runs, claimed.delta, confidence)
+  Report { verdict, lower_bound, confidence, claimed, detection_limit, pair, event, counts }
+}
+
+pub Report is Shown {
+  fn text(self) -> Text { @describe() }
+}
+
+fn Report.describe(self) -> Text {
+  claim if @verdict is :no_violation_found {
+    result.starts_with("No violation found. This is not proof that the claim holds.")
+  }
+
+  headline = match @verdict {
+    :violation => "Violation: the confidence bound exceeds the claim."
+    :no_violation_found => "No violation found. This is not proof that the claim holds."
+  }
+
+  "{headline}\n{@evidence()}"
+}
+
+fn Report.evidence(self) -> Text {
+  runs = @counts.runs.with_commas()
+  var text = """
+    Claimed:        epsilon = {@claimed.epsilon}, delta = {@claimed.delta}
+    Lower bound:    epsilon >= {bound_text(@lower_bound, @claimed)}, with confidence {@confidence}
+    Event:          {@event}
+    First dataset:  {dataset_text(@pair.first)}
+                    {@counts.first_hits.with_commas()} of {runs} fresh runs gave the event
+    Second dataset: {dataset_text(@pair.second)}
+                    {@counts.second_hits.with_commas()} of {runs} fresh runs gave the event
+    """
+
+  if @detection_limit <= @claimed.epsilon {
+    text.add("\nWarning: no function could have failed this audit, since {runs} runs can't show ")
+    text.add("an epsilon above {bound_text(@detection_limit, @claimed)}.")
+  }
+
+  text
+}
+
+// Rounds a bound down, so that the text doesn't overstate it. A bound that only just exceeds the
+// claim keeps all its digits, or it would seem not to.
+fn bound_text(bound: F64, claimed: Privacy) -> Text {
+  rounded = (bound * 1000.0).floor() / 1000.0
+  if rounded <= claimed.epsilon < bound { "{bound}" } else { "{rounded}" }
+}
+
+// Writes the records in order, with a repeated one as in "0 (9 times)".
+fn dataset_text(records: [F64]) -> Text {
+  groups = records.chunks_by(record => record.bits()).map(group => {
+    if group.size == 1 { "{group[0]}" } else { "{group[0]} ({group.size} times)" }
+  })
+
+  "[{groups.join(", ")}]"
+}
