@@ -1,0 +1,119 @@
+// Picks the event that best tells two samples of outputs apart.
+//
+// This is all guesswork. A bad pick can miss a leak but can't invent one, since the bound comes
+// from other runs.
+
+import sorted/numbers
+import ./events { Event }
+
+// How many standard errors an event's rates are marked down by. Ranges with two ends are so many
+// that some look good by luck, so they need stronger evidence than a tail or a single value does.
+const usual_caution = 2.5
+const two_ended_caution = 4.0
+
+// What the confirming runs will be: how many on each dataset, and the delta that they must beat.
+pub data Goal { runs: Int, delta: F64 }
+
+// The score is a cautious guess at e^epsilon.
+pub data Pick { event: Event, is_likelier_on_first: Bool, score: F64 }
+
+// How many outputs of each sample are in some set.
+data Hits { first: Int, second: Int }
+
+// The distinct numbers of both samples in ascending order. below[i] counts the outputs that are
+// among the first i of them, so it has one more item than values.
+type Tally { values: List<F64>, below: List<Hits> }
+
+type Scorer { sample_size: Int, goal: Goal }
+
+pub fn best_event(take first: List<F64>, take second: List<F64>, goal: Goal) -> Pick {
+  require first.size == second.size, first.size >= 1, goal.runs >= 1
+
+  scorer = Scorer { sample_size: first.size, goal }
+  nans = Hits { first: first.count(x => x.is_nan()), second: second.count(x => x.is_nan()) }
+  tally = Tally.of(sorted_numbers(first), sorted_numbers(second))
+  size = tally.values.size
+
+  var best = scorer.pick(:not_a_number, nans, usual_caution)
+  for_each_span(size, (start, end) => {
+    is_two_ended = start > 0 and end < size and end - start > 1
+    caution = if is_two_ended { two_ended_caution } else { usual_caution }
+    pick = scorer.pick(tally.event(start, end), tally.hits(start, end), caution)
+    if pick.score > best.score { best = pick }
+  })
+
+  best
+}
+
+// Visits both tails at every cut, and then overlapping windows whose width doubles from 1. That's
+// about 5 spans for each value, and any span that's left out is at least a third filled by one.
+fn for_each_span(size: Size, visit: fn(Size, Size)) {
+  for cut in 0..size {
+    visit(cut, size)
+    visit(0, cut + 1)
+  }
+
+  var width = 1
+  while width < size {
+    decreases size - width
+
+    for start in 0..=size - width by width.ceil_div(2) { visit(start, start + width) }
+    width *= 2
+  }
+}
+
+fn sorted_numbers(take outputs: List<F64>) -> List<F64> {
+  var kept = outputs
+  kept.retain(output => not output.is_nan())
+  numbers.sort_floats(edit kept)
+  kept
+}
+
+// Merges two sorted lists that have no NaNs.
+fn Tally.of(first: [F64], second: [F64]) -> Tally {
+  var seen = Hits { first: 0, second: 0 }
+  var tally = Tally { values: [], below: [seen] }
+  while seen.first < first.size or seen.second < second.size {
+    value =
+      min(first.get(seen.first) else F64.infinity(), second.get(seen.second) else F64.infinity())
+
+    while first.get(seen.first) == value { seen.first += 1 }
+    while second.get(seen.second) == value { seen.second += 1 }
+    tally.values.push(value)
+    tally.below.push(seen)
+  }
+
+  tally
+}
+
+fn Tally.hits(self, start: Size, end: Size) -> Hits {
+  Hits {
+    first: @below[end].first - @below[start].first,
+    second: @below[end].second - @below[start].second,
+  }
+}
+
+// A span that reaches the edge of the samples is left open there, since new runs may go further.
+fn Tally.event(self, start: Size, end: Size) -> Event {
+  low = if start == 0 { -F64.infinity() } else { @values[start] }
+  high = if end == @values.size { F64.infinity() } else { @values[end - 1] }
+  :range(low, high)
+}
+
+fn Scorer.pick(self, event: Event, hits: Hits, caution: F64) -> Pick {
+  likelier = @wilson_limit(max(hits.first, hits.second), -caution)
+  rarer = @wilson_limit(min(hits.first, hits.second), caution)
+  score = (likelier - @goal.delta) / rarer
+  Pick { event, is_likelier_on_first: hits.first >= hits.second, score }
+}
+
+// Returns Wilson's limit on a chance, z standard errors from the rate that was seen. It's far
+// cheaper than the exact limit.
+fn Scorer.wilson_limit(self, hits: Int, z: F64) -> F64 {
+  rate = F64(hits) / F64(@sample_size)
+
+  // However large the sample, an event that's too rare for the confirming runs is no use.
+  runs = F64(min(@sample_size, @goal.runs))
+  spread = (runs * rate * (1.0 - rate) + z * z / 4.0).sqrt()
+  (runs * rate + z * z / 2.0 + z * spread) / (runs + z * z)
+}
