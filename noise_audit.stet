@@ -1,4 +1,102 @@
-// Looks for evidence that a noisy statistic reveals more than its differential privacy claim
-// allows.
+// Looks for evidence that a noisy statistic reveals more than its privacy claim allows.
+//
+//     var rng = random.new(seed)
+//     report = audit(noisy_sum, Privacy { epsilon: 1.0 }, Limits { low: 0.0, high: 100.0 }, edit rng)
+//     if report.verdict is :violation { Console.print("{report}") }
+//
+// An audit can show that a claim is wrong. It can never show that one is right.
 
 pub module
+
+import random { Rng }
+import ./datasets
+import ./events
+import ./leakage
+import ./ranges { Goal }
+import ./report
+import ./runs { Runner }
+import ./search
+
+pub type Privacy = report.Privacy
+pub type Limits = datasets.Limits
+pub type Neighbors = datasets.Neighbors
+pub type Report = report.Report
+pub type Verdict = report.Verdict
+pub type Pair = datasets.Pair
+pub type Event = events.Event
+pub type Counts = leakage.Counts
+
+pub data Options {
+  neighbors: Neighbors = :add_or_remove,
+  // A function that keeps its claim is accused with a probability of at most 1 - confidence.
+  confidence: F64 = 0.99,
+  // The sizes of dataset to try. Each counts the records of a pair's larger dataset.
+  sizes: List<Int> = [1, 2, 10, 100],
+  // The most calls to spend, in all, on choosing a pair and an event.
+  search_runs: Int = 1_000_000,
+  // The calls on each of the chosen pair's two datasets that the bound comes from.
+  confirming_runs: Int = 250_000,
+}
+
+pub type SettingError =
+  | epsilon
+  | delta
+  | limits
+  | confidence
+  | sizes
+  | confirming_runs
+  | nothing_to_replace
+  // This holds the fewest that would do.
+  | too_few_search_runs(Int)
+
+pub SettingError is Shown {
+  fn text(self) -> Text {
+    match self {
+      :epsilon => "epsilon has to be finite, and at least 0"
+      :delta => "delta has to be at least 0, and less than 1"
+      :limits => "the limits have to be finite, in order, and whole if the records are"
+      :confidence => "confidence has to be more than 0, and less than 1"
+      :sizes => "sizes needs at least one size, and each has to be at least 1"
+      :confirming_runs => "confirming_runs has to be at least 1"
+      :nothing_to_replace => "a record can't be replaced, since the limits allow only one value"
+      :too_few_search_runs(fewest) => "search_runs has to be at least {fewest} for these datasets"
+    }
+  }
+}
+
+// Searches for neighboring datasets and a range of outputs that tells them apart, and then bounds
+// the leakage by running `noisy` afresh on just that pair.
+//
+// The bound assumes that the calls of `noisy` are independent, so it should keep nothing from one
+// to the next. If it fails, the audit stops with its failure.
+pub fn audit<E>(
+  noisy: fn([F64], edit Rng) -> F64 fails E,
+  claimed: Privacy,
+  limits: Limits,
+  edit rng: Rng,
+  options: Options = Options {},
+) -> Report fails SettingError | E {
+  check_settings(claimed, limits, options)
+  pairs = datasets.neighboring_pairs(options.neighbors, limits, options.sizes, edit rng)
+  if pairs.is_empty() { fail SettingError.nothing_to_replace }
+  fewest = search.fewest_runs(pairs.size)
+  if options.search_runs < fewest { fail SettingError.too_few_search_runs(fewest) }
+
+  var runner = Runner.new(edit rng)
+  goal = Goal { runs: options.confirming_runs, delta: claimed.delta }
+  chosen = search.best_candidate(noisy, pairs, options.search_runs, goal, edit runner)
+
+  // Only one candidate is confirmed. Keeping the best of several would multiply the false alarms.
+  counts = runner.count(noisy, chosen.pair, chosen.event, options.confirming_runs)
+  report.judge(claimed, options.confidence, chosen.pair, chosen.event, counts)
+}
+
+// Each test is written so that NaN fails it.
+fn check_settings(claimed: Privacy, limits: Limits, options: Options) fails SettingError {
+  if not (0.0 <= claimed.epsilon < F64.infinity()) { fail :epsilon }
+  if not (0.0 <= claimed.delta < 1.0) { fail :delta }
+  if not limits.is_valid() { fail :limits }
+  if not (0.0 < options.confidence < 1.0) { fail :confidence }
+  if options.sizes.is_empty() or not options.sizes.all(size => size >= 1) { fail :sizes }
+  if options.confirming_runs < 1 { fail :confirming_runs }
+}

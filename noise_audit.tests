@@ -1,0 +1,131 @@
+const claimed = Privacy { epsilon: 1.0 }
+const unit = Limits { low: 0.0, high: 1.0 }
+const quick = Options { sizes: [1, 4], search_runs: 30_000, confirming_runs: 4_000 }
+
+type Broken {}
+
+fn laplace(scale: F64, edit rng: Rng) -> F64 {
+  scale * ((1.0 - rng.float()).ln() - (1.0 - rng.float()).ln())
+}
+
+// The true epsilon is 1 / scale.
+fn audit_sum(scale: F64, seed: u64 = 1) -> Report {
+  var rng = random.new(seed)
+  audit(
+    (records, edit noise) => records.sum() + laplace(scale, edit noise),
+    claimed,
+    unit,
+    edit rng,
+    quick,
+  )
+}
+
+test "a sum with enough noise gets a bound just under its epsilon" {
+  found = audit_sum(1.0)
+  expect found.verdict is :no_violation_found and 0.75 < found.lower_bound <= 1.0
+}
+
+test "a sum with half the noise is a violation" {
+  found = audit_sum(0.5)
+  expect found.verdict is :violation and 1.6 < found.lower_bound <= 2.0
+}
+
+test "a seed repeats its audit" {
+  expect "{audit_sum(1.0, 7)}" == "{audit_sum(1.0, 7)}"
+  expect audit_sum(1.0, 7).counts != audit_sum(1.0, 8).counts
+}
+
+test "the counts are of the last runs, whose random numbers no other run had" {
+  var rng = random.new(1), log = List<(List<F64>, F64)>()
+  found = audit((records, edit noise) => {
+    output = records.sum() + noise.normal()
+    log.push((records, output))
+    output
+  }, claimed, unit, edit rng, quick)
+
+  expect log.size <= 30_000 + 2 * 4_000
+  expect Set.of(log.map(entry => entry.1.bits())).size == log.size
+
+  (on_first, on_second) = (log.last_items(8_000)[..4_000], log.last_items(4_000))
+  expect on_first.all(entry => entry.0 == found.pair.first)
+  expect on_second.all(entry => entry.0 == found.pair.second)
+  expect found.counts.first_hits == on_first.count(entry => found.event.has(entry.1))
+  expect found.counts.second_hits == on_second.count(entry => found.event.has(entry.1))
+}
+
+test "a leak that only the search saw counts for nothing" {
+  var rng = random.new(1), calls = 0
+  found = audit((records, edit _) => {
+    calls += 1
+    if calls <= 29_000 { records.sum() } else { 0.0 }
+  }, claimed, unit, edit rng, quick)
+
+  expect found.verdict is :no_violation_found and found.lower_bound == 0.0
+}
+
+test "the function's failure stops the audit" {
+  var rng = random.new(1)
+  expect audit((_, edit _) => fail Broken {}, claimed, unit, edit rng) fails Broken {}
+}
+
+fn audit_unrun(privacy: Privacy, limits: Limits, options: Options) -> Report {
+  var rng = random.new(1)
+  audit((_, edit _) => fail Broken {}, privacy, limits, edit rng, options)
+}
+
+test "a bad setting is refused before any run" {
+  bad = each(-0.1, F64.nan(), F64.infinity())
+  expect audit_unrun(Privacy { epsilon: bad }, unit, quick) fails SettingError.epsilon
+  expect audit_unrun(Privacy { epsilon: 1.0, delta: bad }, unit, quick) fails SettingError.delta
+  expect audit_unrun(claimed, Limits { low: 0.0, high: bad }, quick) fails SettingError.limits
+  expect audit_unrun(claimed, unit, Options { confidence: bad }) fails SettingError.confidence
+}
+
+test "a setting that's just out of range is refused" {
+  expect audit_unrun(Privacy { epsilon: 1.0, delta: 1.0 }, unit, quick) fails SettingError.delta
+  expect audit_unrun(claimed, unit, Options {
+    confidence: each(0.0, 1.0),
+  }) fails SettingError.confidence
+
+  expect audit_unrun(claimed, unit, Options { sizes: [] }) fails SettingError.sizes
+  expect audit_unrun(claimed, unit, Options { sizes: [3, 0] }) fails SettingError.sizes
+  expect audit_unrun(claimed, unit, Options {
+    confirming_runs: 0,
+  }) fails SettingError.confirming_runs
+
+  expect audit_unrun(claimed, unit, Options {
+    sizes: [1],
+    search_runs: 5,
+  }) fails SettingError.too_few_search_runs(6)
+
+  expect audit_unrun(
+    claimed,
+    Limits { low: 1.0, high: 1.0 },
+    Options { neighbors: :replace },
+  ) fails SettingError.nothing_to_replace
+}
+
+test "any outputs at all give a report, at the extremes of the settings" (outputs: List<F64>) {
+  var rng = random.new(1), calls = 0
+  options = Options {
+    confidence: each(1e-300, F64(1.0).nextafter(0.0)),
+    sizes: [1],
+    search_runs: each(6, 60),
+    confirming_runs: each(1, 100),
+  }
+
+  cycle = outputs + [F64.nan()]
+  found = audit(
+    (_, edit _) => {
+      calls += 1
+      cycle[calls % cycle.size]
+    },
+    Privacy { epsilon: 0.0 },
+    unit,
+    edit rng,
+    options,
+  )
+
+  expect 0.0 <= found.lower_bound <= found.detection_limit
+  expect "{found}".contains("not proof") == (found.lower_bound == 0.0)
+}
