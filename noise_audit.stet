@@ -76,6 +76,43 @@ pub fn audit<E>(
   edit rng: Rng,
   options: Options = Options {},
 ) -> Report fails SettingError | E {
+  // The function only sees datasets from pairs that differ by one record and keep to the limits.
+  claim before search.best_candidate(_, tried, _, _, _) {
+    every pair in tried { pair.is_fair(options.neighbors, limits) }
+  }
+
+  claim before runs.run(_, dataset, _, _) { datasets.is_within(dataset, limits) }
+  claim if succeeds { result.pair.is_fair(options.neighbors, limits) }
+
+  // No two runs have the same stream of random numbers.
+  claim Runner.new.calls.size <= 1
+  claim before runs.run(_, _, seed, number) {
+    number == runs.run.calls.size and any Runner.new returned made { seed == made.seed }
+  }
+
+  // The search is over before confirming starts, and only what it chose is confirmed, once.
+  claim Runner.count.calls.size <= 1
+  claim before Runner.sample { Runner.count never called }
+  claim before Runner.count(_, _, pair, event, _) {
+    last search.best_candidate returned chosen
+      and identical(chosen.pair, pair)
+      and identical(chosen.event, event)
+  }
+
+  // The report holds what was confirmed, and judges the caller's own claim.
+  claim if succeeds {
+    last Runner.count(_, _, pair, event, _) returned counts
+      and identical(result.pair, pair)
+      and identical(result.event, event)
+      and result.counts == counts
+  }
+
+  claim if succeeds {
+    identical(result.claimed, claimed)
+      and identical(result.confidence, options.confidence)
+      and result.counts.runs == options.confirming_runs
+  }
+
   check_settings(claimed, limits, options)
   pairs = datasets.neighboring_pairs(options.neighbors, limits, options.sizes, edit rng)
   if pairs.is_empty() { fail SettingError.nothing_to_replace }

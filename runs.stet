@@ -9,9 +9,14 @@ import ./events { Event }
 import ./leakage { Counts }
 
 // A copy would repeat the numbers of the original.
-pub unique type Runner { seed: u64, next_number: Int }
+pub unique type Runner { pub readonly seed: u64, pub readonly next_number: Int }
 
 pub fn Runner.new(edit rng: Rng) -> Runner { Runner { seed: rng.next(), next_number: 0 } }
+
+// Whether this is the earlier runner, after that many more runs.
+pub spec fn Runner.has_counted(self, earlier: Runner, runs: Int) -> Bool {
+  @seed == earlier.seed and @next_number == earlier.next_number + runs
+}
 
 // Returns the outputs of new runs on one dataset.
 pub fn Runner.sample<E>(
@@ -20,6 +25,8 @@ pub fn Runner.sample<E>(
   dataset: [F64],
   runs: Int,
 ) -> List<F64> fails E {
+  claim if succeeds { @has_counted(old self, run.calls.size) }
+
   var outputs = List<F64>()
   for _ in 0..runs { outputs.push(@run_next(noisy, dataset)) }
   outputs
@@ -45,6 +52,10 @@ pub fn Runner.count<E>(
 
   claim before run(_, dataset, _, _) {
     identical(dataset, if run.calls.size < runs { pair.first } else { pair.second })
+  }
+
+  claim before run(_, _, seed, number) {
+    seed == old @seed and number == old @next_number + run.calls.size
   }
 
   first_hits = @hits(noisy, pair.first, event, runs)

@@ -6,7 +6,7 @@
 import random { Rng }
 import ./datasets { Pair }
 import ./events { Event }
-import ./ranges { Goal }
+import ./ranges { Goal, Pick }
 import ./runs { Runner }
 
 // One pair in this many goes on to the next round.
@@ -16,7 +16,8 @@ const thinning = 4
 // the search's runs can reach the bound.
 pub data Candidate { pair: Pair, event: Event }
 
-type Entrant { candidate: Candidate, score: F64 }
+// A pair's position in the list, and its best event in the latest round.
+type Entrant { at: Size, pick: Pick }
 
 // Returns the smallest budget that gives every dataset a run in the first round.
 pub fn fewest_runs(pair_count: Size) -> Int { 2 * pair_count * round_count(pair_count) }
@@ -34,39 +35,56 @@ fn round_count(pair_count: Size) -> Int {
 // Calls `noisy` at most `budget` times.
 pub fn best_candidate<E>(
   noisy: fn([F64], edit Rng) -> F64 fails E,
-  take pairs: List<Pair>,
+  pairs: [Pair],
   budget: Int,
   goal: Goal,
   edit runner: Runner,
 ) -> Candidate fails E {
   require pairs.size >= 1, budget >= fewest_runs(pairs.size), goal.runs >= 1
+  claim if succeeds {
+    any pair in pairs {
+      identical(result.pair, pair) or identical(result.pair, pair.swapped())
+    }
+  }
+
+  claim before runs.run(_, dataset, _, _) {
+    any pair in pairs {
+      identical(dataset, pair.first) or identical(dataset, pair.second)
+    }
+  }
+
+  // The runs take the runner's numbers in turn.
+  claim before runs.run(_, _, seed, number) {
+    seed == old runner.seed and number == old runner.next_number + runs.run.calls.size
+  }
+
+  claim if succeeds { runner.has_counted(old runner, runs.run.calls.size) }
 
   round_budget = budget / round_count(pairs.size)
-  var contenders = pairs
+  var contenders = List<Size>.filled_by(pairs.size, at => at)
   loop {
+    invariant runner.has_counted(old runner, runs.run.calls.size)
+
     runs_each = round_budget / (2 * contenders.size)
     var entrants = List<Entrant>()
-    for pair in contenders {
-      entrants.push(try_pair(noisy, pair, runs_each, goal, edit runner))
+    for at in contenders {
+      invariant runner.has_counted(old runner, runs.run.calls.size)
+
+      first = runner.sample(noisy, pairs[at].first, runs_each)
+      second = runner.sample(noisy, pairs[at].second, runs_each)
+      entrants.push(Entrant { at, pick: ranges.best_event(first, second, goal) })
     }
 
-    entrants.sort_by(entrant => -entrant.score)
+    entrants.sort_by(entrant => -entrant.pick.score)
     entrants.truncate(entrants.size.ceil_div(thinning))
-    if entrants.size == 1 { return entrants[0].candidate }
-    contenders = entrants.map(entrant => entrant.candidate.pair)
+    if entrants is [winner] { return candidate_of(pairs[winner.at], winner.pick) }
+    contenders = entrants.map(entrant => entrant.at)
   }
 }
 
-fn try_pair<E>(
-  noisy: fn([F64], edit Rng) -> F64 fails E,
-  pair: Pair,
-  runs_each: Int,
-  goal: Goal,
-  edit runner: Runner,
-) -> Entrant fails E {
-  first = runner.sample(noisy, pair.first, runs_each)
-  second = runner.sample(noisy, pair.second, runs_each)
-  pick = ranges.best_event(first, second, goal)
-  ordered = if pick.is_likelier_on_first { pair } else { pair.swapped() }
-  Entrant { candidate: Candidate { pair: ordered, event: pick.event }, score: pick.score }
+fn candidate_of(pair: Pair, pick: Pick) -> Candidate {
+  Candidate {
+    pair: if pick.is_likelier_on_first { pair } else { pair.swapped() },
+    event: pick.event,
+  }
 }

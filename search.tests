@@ -23,7 +23,9 @@ test "the one pair that leaks is found, with the likelier dataset first" {
   )
 
   expect found.pair == Pair { first: [telling], second: [] }
-  expect found.event == :range(9.0, F64.infinity())
+
+  // The cut may take in the few highest ordinary outputs, if those fell on the same dataset.
+  expect found.event is :range(low, high) and 0.99 < low <= 9.0 and high == F64.infinity()
 }
 
 test "the search keeps to its budget, and uses nearly all of it" {
