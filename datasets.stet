@@ -1,6 +1,11 @@
 // Makes up the pairs of neighboring datasets that a function is tried on.
 
-import random { Rng }
+// The most steps between the limits that a spread of records takes. More would only make a report's
+// datasets hard to read.
+const spread_steps = 8
+
+// Up to this many shared records, they're split between the limits in every possible way.
+const most_to_split_fully = 10
 
 // What it means for two datasets to differ by one record.
 pub type Neighbors = add_or_remove | replace
@@ -18,7 +23,7 @@ pub fn Limits.allows(self, record: F64) -> Bool {
 
 // Returns the allowed value that's nearest to this fraction of the way from low to high.
 fn Limits.value_at(self, fraction: F64) -> F64 {
-  require @is_valid(), 0.0 <= fraction <= 1.0
+  require @is_valid()
   claim @allows(result)
 
   // The ends are weighted separately, since high - low may overflow.
@@ -59,18 +64,13 @@ pub spec fn is_within(records: [F64], limits: Limits) -> Bool {
 
 // Returns the pairs to try, none of them twice. A size counts the records of the larger dataset.
 // There are no pairs if a record has to be replaced and the limits allow only one value.
-pub fn neighboring_pairs(
-  neighbors: Neighbors,
-  limits: Limits,
-  sizes: [Int],
-  edit rng: Rng,
-) -> List<Pair> {
+pub fn neighboring_pairs(neighbors: Neighbors, limits: Limits, sizes: [Int]) -> List<Pair> {
   require limits.is_valid(), sizes.all(size => size >= 1)
   claim every pair in result { pair.is_fair(neighbors, limits) }
 
   var pairs = List<Pair>()
   for size in sizes {
-    for others in backgrounds(limits, size - 1, edit rng) {
+    for others in backgrounds(limits, size - 1) {
       // A function that cuts its input short, or weights it by order, treats the ends differently.
       for at in [0, others.size] {
         for pair in pairs_around(others, at, neighbors, limits) { pairs.push_unique(pair) }
@@ -82,18 +82,29 @@ pub fn neighboring_pairs(
 }
 
 // Returns lists of the records that both datasets of a pair share. One record moves a mean most
-// when the others are all at the far limit, and a median when they're split between the limits.
-fn backgrounds(limits: Limits, size: Size, edit rng: Rng) -> List<List<F64>> {
+// when the others are all at the far limit, and a quantile when they're split between the limits
+// just at its rank.
+fn backgrounds(limits: Limits, size: Size) -> List<List<F64>> {
   require limits.is_valid()
   claim every records in result { is_within(records, limits) }
 
-  [
-    List.filled(size, limits.low),
-    List.filled(size, limits.high),
-    List.filled(size, limits.value_at(0.5)),
-    List.filled_by(size, at => if at < size / 2 { limits.low } else { limits.high }),
-    List.filled_by(size, _ => limits.value_at(rng.float())),
-  ]
+  splits = low_counts(size).map(lows => {
+    List.filled_by(size, at => if at < lows { limits.low } else { limits.high })
+  })
+
+  spread = List.filled_by(size, at => {
+    step = at * (spread_steps + 1) / size
+    limits.value_at(F64(step) / F64(spread_steps))
+  })
+
+  splits + [List.filled(size, limits.value_at(0.5)), spread]
+}
+
+// Returns how many records to put at the low limit. An odd size has two halves, and which of them
+// moves a median depends on how the function rounds its rank.
+fn low_counts(size: Size) -> List<Int> {
+  if size <= most_to_split_fully { return List.filled_by(size + 1, lows => lows) }
+  [0, size / 2, size.ceil_div(2), size]
 }
 
 // Returns pairs that share `others`, and differ in a record at the position `at`.

@@ -1,8 +1,3 @@
-fn pairs_of(neighbors: Neighbors, limits: Limits, sizes: [Int], seed: u64 = 1) -> List<Pair> {
-  var rng = random.new(seed)
-  neighboring_pairs(neighbors, limits, sizes, edit rng)
-}
-
 // Counts the records that have no partner in the other dataset, whatever their order.
 fn unmatched_records(pair: Pair) -> Int {
   var rest = copy pair.second, unmatched = 0
@@ -14,7 +9,7 @@ fn unmatched_records(pair: Pair) -> Int {
 }
 
 test "the smallest pairs add a record to an empty dataset" {
-  expect pairs_of(:add_or_remove, Limits { low: 0.0, high: 10.0 }, [1]) == [
+  expect neighboring_pairs(:add_or_remove, Limits { low: 0.0, high: 10.0 }, [1]) == [
     Pair { first: [10.0], second: [] },
     Pair { first: [0.0], second: [] },
     Pair { first: [5.0], second: [] },
@@ -23,21 +18,36 @@ test "the smallest pairs add a record to an empty dataset" {
 
 test "a record that's 0 or 1 is never replaced by a half, or by itself" {
   bits = Limits { low: 0.0, high: 1.0, whole_numbers: true }
-  expect pairs_of(:replace, bits, [1]) == [Pair { first: [1.0], second: [0.0] }]
+  expect neighboring_pairs(:replace, bits, [1]) == [Pair { first: [1.0], second: [0.0] }]
 }
 
 test "a single allowed value can be added, but not replaced" {
   limits = Limits { low: 0.1, high: 0.1 }
-  expect pairs_of(:add_or_remove, limits, [2]) == [Pair { first: [0.1, 0.1], second: [0.1] }]
-  expect pairs_of(:replace, limits, [2]).is_empty()
+  expect neighboring_pairs(:add_or_remove, limits, [2])
+    == [Pair { first: [0.1, 0.1], second: [0.1] }]
+  expect neighboring_pairs(:replace, limits, [2]).is_empty()
 }
 
-test "one pair moves the median from limit to limit" {
-  pairs = pairs_of(:replace, Limits { low: 0.0, high: 8.0 }, [5])
-  expect pairs.any(pair => pair.first.sorted()[2] == 8.0 and pair.second.sorted()[2] == 0.0)
+fn moves_rank(size: Int, rank: Int) -> Bool {
+  neighboring_pairs(:replace, Limits { low: 0.0, high: 8.0 }, [size])
+    .any(pair => pair.first.sorted()[rank] == 8.0 and pair.second.sorted()[rank] == 0.0)
 }
 
-test "every pair differs by one record, and keeps to its size and its limits" (seed: u64) {
+test "some pair moves a median from limit to limit, however its rank is rounded" {
+  size = each(5, 10, 100, 101)
+  expect moves_rank(size, size / 2) and moves_rank(size, (size - 1) / 2)
+}
+
+test "in a small dataset, some pair moves any quantile from limit to limit" {
+  expect moves_rank(10, each(0..10))
+}
+
+test "some pair has records that are spread between the limits" {
+  expect neighboring_pairs(:add_or_remove, Limits { low: 0.0, high: 8.0 }, [10])
+    .any(pair => pair.second == [0.0, 1.0, 2.0, 3.0, 4.0, 5.0, 6.0, 7.0, 8.0])
+}
+
+test "every pair differs by one record, and keeps to its size and its limits" {
   neighbors = each(Neighbors.all)
   limits = each(
     Limits { low: -3.0, high: 4.0, whole_numbers: true },
@@ -45,8 +55,8 @@ test "every pair differs by one record, and keeps to its size and its limits" (s
     Limits { low: -F64.max_value(), high: F64.max_value() },
   )
 
-  size = each(1, 2, 7)
-  pairs = pairs_of(neighbors, limits, [size], seed)
+  size = each(1, 2, 7, 11, 12, 41)
+  pairs = neighboring_pairs(neighbors, limits, [size])
   expect not pairs.is_empty()
   for pair in pairs {
     expect pair.first.size == size

@@ -33,7 +33,7 @@ pub data Options {
   // The sizes of dataset to try. Each counts the records of a pair's larger dataset.
   sizes: List<Int> = [1, 2, 10, 100],
   // The most calls to spend, in all, on choosing a pair and an event.
-  search_runs: Int = 1_000_000,
+  search_runs: Int = 2_000_000,
   // The calls on each of the chosen pair's two datasets that the bound comes from.
   confirming_runs: Int = 250_000,
 }
@@ -114,7 +114,7 @@ pub fn audit<E>(
   }
 
   check_settings(claimed, limits, options)
-  pairs = datasets.neighboring_pairs(options.neighbors, limits, options.sizes, edit rng)
+  pairs = datasets.neighboring_pairs(options.neighbors, limits, options.sizes)
   if pairs.is_empty() { fail SettingError.nothing_to_replace }
   fewest = search.fewest_runs(pairs.size)
   if options.search_runs < fewest { fail SettingError.too_few_search_runs(fewest) }
