@@ -8,8 +8,9 @@ import ./events { Event }
 
 // How many standard errors an event's rates are marked down by. Ranges with two ends are so many
 // that some look good by luck, so they need stronger evidence than a tail or a single value does.
-const usual_caution = 2.5
-const two_ended_caution = 4.0
+// With less caution, a lucky far tail wins now and then (see test/known_mechanisms.stet).
+const usual_caution = 4.0
+const two_ended_caution = 5.0
 
 // What the confirming runs will be: how many on each dataset, and the delta that they must beat.
 pub data Goal { runs: Int, delta: F64 }
@@ -101,19 +102,20 @@ fn Tally.event(self, start: Size, end: Size) -> Event {
 }
 
 fn Scorer.pick(self, event: Event, hits: Hits, caution: F64) -> Pick {
-  likelier = @wilson_limit(max(hits.first, hits.second), -caution)
-  rarer = @wilson_limit(min(hits.first, hits.second), caution)
+  likelier = @rough_limit(max(hits.first, hits.second), -caution)
+  rarer = @rough_limit(min(hits.first, hits.second), caution)
   score = (likelier - @goal.delta) / rarer
   Pick { event, is_likelier_on_first: hits.first >= hits.second, score }
 }
 
-// Returns Wilson's limit on a chance, z standard errors from the rate that was seen. It's far
-// cheaper than the exact limit.
-fn Scorer.wilson_limit(self, hits: Int, z: F64) -> F64 {
+// Returns a limit on a chance, z standard errors from the rate that was seen. It's far cheaper than
+// the exact limit. The square root of a count (with Anscombe's 3/8) has about the same error
+// however small the count is, so an event that one dataset never gave isn't marked down too far.
+fn Scorer.rough_limit(self, hits: Int, z: F64) -> F64 {
   rate = F64(hits) / F64(@sample_size)
 
   // However large the sample, an event that's too rare for the confirming runs is no use.
   runs = F64(min(@sample_size, @goal.runs))
-  spread = (runs * rate * (1.0 - rate) + z * z / 4.0).sqrt()
-  (runs * rate + z * z / 2.0 + z * spread) / (runs + z * z)
+  root = max((runs * rate + 0.375).sqrt() + z / 2.0 * (1.0 - rate).sqrt(), 0.0)
+  root * root / runs
 }
