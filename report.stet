@@ -44,20 +44,18 @@ pub fn judge(
 }
 
 pub Report is Shown {
-  fn text(self) -> Text { @describe() }
-}
+  fn text(self) -> Text {
+    claim if @verdict is :no_violation_found {
+      result.starts_with("No violation found. This is not proof that the claim holds.")
+    }
 
-fn Report.describe(self) -> Text {
-  claim if @verdict is :no_violation_found {
-    result.starts_with("No violation found. This is not proof that the claim holds.")
+    headline = match @verdict {
+      :violation => "Violation: the confidence bound exceeds the claim."
+      :no_violation_found => "No violation found. This is not proof that the claim holds."
+    }
+
+    "{headline}\n{@evidence()}"
   }
-
-  headline = match @verdict {
-    :violation => "Violation: the confidence bound exceeds the claim."
-    :no_violation_found => "No violation found. This is not proof that the claim holds."
-  }
-
-  "{headline}\n{@evidence()}"
 }
 
 fn Report.evidence(self) -> Text {
