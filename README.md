@@ -61,7 +61,7 @@ The bound is `ln((p - delta) / q)`, or 0 if that's less. Here p is a lower limit
 - **It can miss leaks:** those too rare for the runs, those that need a dataset that it doesn't make up, and those that no single range shows, such as a pattern in a float's last bits.
 
 ## What's proved, and what's tested
-Proved, for any function and settings:
+Proved, whatever the settings are and whatever your function returns:
 - Every pair that's searched or reported differs by exactly one record under the definition that you chose, and every dataset that's run keeps to your limits.
 - No two runs of an audit have the same number, which picks a run's random stream. The search ends before confirming starts, and only the pair and the event that it chose are confirmed, once.
 - The report's counts are of those confirming runs alone, on its own datasets and event. Its bound is computed from those counts, with your delta and confidence.
@@ -70,7 +70,7 @@ Proved, for any function and settings:
 Only tested:
 - That the bound has the confidence that it states. Its limits are compared with 60-digit values, its error rate is added up over every outcome of 30 runs for a grid of chances, and false alarms are counted over 3,000 audits.
 - That runs with different numbers get different random numbers. Their streams are assumed to act as independent ones.
-- That the search finds leaks, on 15 mechanisms whose leakage is known, and that it keeps to its budget.
+- That there are pairs to try, that the search finds leaks, on 15 mechanisms whose leakage is known, and that it keeps to its budget.
 - That bad settings are refused and good ones aren't, the detection limit, and the rest of the report's text.
 
 Indexes and arithmetic that the compiler didn't prove safe are checked at run time.

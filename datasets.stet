@@ -134,6 +134,8 @@ fn pairs_around(others: [F64], at: Size, neighbors: Neighbors, limits: Limits) -
 
 fn with_record(others: [F64], at: Size, record: F64) -> List<F64> {
   require at <= others.size
+  claim result.size == others.size + 1
+  claim identical(result[at], record) and identical(result.without(at), others)
 
   var records = copy others
   records.insert(at, record)

@@ -68,8 +68,6 @@ pub fn best_candidate<E>(
     runs_each = round_budget / (2 * contenders.size)
     var entrants = List<Entrant>()
     for at in contenders {
-      invariant runner.has_counted(old runner, runs.run.calls.size)
-
       first = runner.sample(noisy, pairs[at].first, runs_each)
       second = runner.sample(noisy, pairs[at].second, runs_each)
       entrants.push(Entrant { at, pick: ranges.best_event(first, second, goal) })
