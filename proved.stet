@@ -1,0 +1,56 @@
+// Proves what the audited function really sees. The claims in the other modules stop at the
+// arguments of `runs.run`, since a claim can't name the calls of a function parameter. So here the
+// function hands each call to a port, whose calls a claim can name.
+//
+// This file is only here for its proofs, and the package's users can't import it.
+
+import random { Rng }
+import ./datasets
+import ./noise_audit { Limits, Options, Privacy, Report }
+import ./runs
+
+// The prover assumes nothing of a port's answers, so this stands for any function, even one that
+// keeps state from call to call. An answer of none makes the function fail.
+pub port Audited {
+  call(records: [F64], rng: Rng) -> Answer?
+}
+
+// The function may leave its generator in any state.
+pub data Answer { output: F64, rng: Rng }
+
+pub type Failed {}
+
+fn any_function(records: [F64], edit rng: Rng) -> F64 {
+  answer = Audited.call(records, rng) else fail Failed {}
+  rng = answer.rng
+  answer.output
+}
+
+// A run is one call, on the whole dataset and the stream with its number, and gives that call's
+// output. So what's proved of `runs.run`'s calls is true of the function's own.
+pub fn run_any_function(dataset: [F64], seed: u64, number: Int) -> F64 {
+  claim Audited.call.calls.size == 1
+  claim before Audited.call(records, stream) {
+    identical(records, dataset) and identical(stream, random.stream(seed, number))
+  }
+
+  claim last Audited.call returned reply and match reply {
+    some(answer) => succeeds and identical(result, answer.output)
+    none => fails
+  }
+
+  runs.run(any_function, dataset, seed, number)
+}
+
+// This also has `audit`'s own claims proved for any function, and not just for those in the demo
+// and the scripts.
+pub fn audit_any_function(
+  claimed: Privacy,
+  limits: Limits,
+  edit rng: Rng,
+  options: Options,
+) -> Report {
+  claim before Audited.call(records, _) { datasets.is_within(records, limits) }
+
+  noise_audit.audit(any_function, claimed, limits, edit rng, options)
+}
