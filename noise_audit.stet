@@ -90,6 +90,10 @@ pub fn audit<E>(
     number == runs.run.calls.size and any Runner.new returned made { seed == made.seed }
   }
 
+  // The seed is used up, so that the caller's next audit doesn't repeat this one's runs.
+  claim every Runner.new returned made { made.seed == runs.first_draw(old rng).number }
+  claim identical(rng, if Runner.new called { runs.first_draw(old rng).rest } else { old rng })
+
   // The search is over before confirming starts, and only what it chose is confirmed, once.
   claim Runner.count.calls.size <= 1
   claim before Runner.sample { Runner.count never called }

@@ -35,6 +35,37 @@ test "a seed repeats its audit" {
   expect audit_sum(1.0, 7).counts != audit_sum(1.0, 8).counts
 }
 
+test "two audits in a row share no random numbers" {
+  var rng = random.new(1), draws = List<u64>()
+  for _ in 0..2 {
+    _ = audit((_, edit noise) => {
+      draws.push(noise.next())
+      0.0
+    }, claimed, unit, edit rng, quick)
+  }
+
+  expect Set.of(draws).size == draws.size
+}
+
+test "an audit takes one number from the generator, even if the function fails" {
+  var rng = random.new(1), expected = random.new(1)
+  _ = expected.next()
+  if each(false, true) {
+    expect audit((_, edit _) => fail Broken {}, claimed, unit, edit rng, quick) fails Broken {}
+  } else {
+    _ = audit((_, edit noise) => noise.float(), claimed, unit, edit rng, quick)
+  }
+
+  expect rng.next() == expected.next()
+}
+
+test "a refused audit leaves the generator alone" {
+  var rng = random.new(1), expected = random.new(1)
+  options = each(Options { sizes: [] }, Options { search_runs: 1 })
+  expect audit((_, edit _) => 0.0, claimed, unit, edit rng, options) fails SettingError
+  expect rng.next() == expected.next()
+}
+
 test "the counts are of the last runs, whose random numbers no other run had" {
   var rng = random.new(1), log = List<(List<F64>, F64)>()
   found = audit((records, edit noise) => {

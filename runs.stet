@@ -13,6 +13,15 @@ pub unique type Runner { pub readonly seed: u64, pub readonly next_number: Int }
 
 pub fn Runner.new(edit rng: Rng) -> Runner { Runner { seed: rng.next(), next_number: 0 } }
 
+// A generator's next number, and the generator once it has given that.
+pub spec data Draw { number: u64, rest: Rng }
+
+pub spec fn first_draw(rng: Rng) -> Draw {
+  var rest = copy rng
+  number = rest.next()
+  Draw { number, rest }
+}
+
 // Whether this is the earlier runner, after that many more runs.
 pub spec fn Runner.has_counted(self, earlier: Runner, runs: Int) -> Bool {
   @seed == earlier.seed and @next_number == earlier.next_number + runs

@@ -14,32 +14,52 @@ const options = Options {
 
 const most_allowed = audits / 5
 
+const claims = [
+  Privacy { epsilon: 0.0 },
+  Privacy { epsilon: 1.0 },
+  Privacy { epsilon: 3.0 },
+  Privacy { epsilon: 1.0, delta: 0.2 },
+]
+
+// An audit is told apart from the others by the last output that it saw.
+data Outcome { alarms: Int, distinct_audits: Int }
+
 fn laplace(edit rng: Rng) -> F64 { (1.0 - rng.float()).ln() - (1.0 - rng.float()).ln() }
 
-fn false_alarms(epsilon: F64, edit rng: Rng) -> Int {
+// With a chance of delta, the output gives away whether the dataset's size is odd.
+fn as_leaky_as_claimed(claimed: Privacy, records: [F64], edit rng: Rng) -> F64 {
+  giveaway = if records.size % 2 == 1 { 1000.0 } else { -1000.0 }
+  shift = if rng.chance(claimed.delta) { giveaway } else { claimed.epsilon * records.sum() }
+  shift + laplace(edit rng)
+}
+
+fn audit_many_times(claimed: Privacy, edit rng: Rng) -> Outcome {
   limits = Limits { low: 0.0, high: 1.0 }
-  var alarms = 0
+  var alarms = 0, last_outputs = Set<u64>()
   for _ in 0..audits {
-    report = audit(
-      (records, edit noise) => { epsilon * records.sum() + laplace(edit noise) },
-      Privacy { epsilon },
-      limits,
-      edit rng,
-      options,
-    )
+    var output = 0.0
+    report = audit((records, edit noise) => {
+      output = as_leaky_as_claimed(claimed, records, edit noise)
+      output
+    }, claimed, limits, edit rng, options)
 
     if report.verdict is :violation { alarms += 1 }
+    last_outputs.add(output.bits())
   }
 
-  alarms
+  Outcome { alarms, distinct_audits: last_outputs.size }
 }
 
 fn main() -> u8 {
   var rng = random.new(1)
-  for epsilon in [0.0, 1.0, 3.0] {
-    alarms = false_alarms(epsilon, edit rng)
-    Console.print("epsilon {epsilon}: {alarms} false alarms in {audits} audits")
-    if alarms > most_allowed { return 1 }
+  for claimed in claims {
+    Outcome { alarms, distinct_audits } = audit_many_times(claimed, edit rng)
+    Console.print("{claimed}: {alarms} false alarms in {distinct_audits} distinct audits")
+    if alarms > most_allowed or distinct_audits < audits { return 1 }
+
+    // With no alarms at all, the audits weren't near enough to the claim to test the bound. That's
+    // so at an epsilon of 0, where the search settles for an event that always happens.
+    if claimed.epsilon > 0.0 and alarms == 0 { return 1 }
   }
 
   0
