@@ -94,6 +94,18 @@ pub fn audit<E>(
   claim every Runner.new returned made { made.seed == runs.first_draw(old rng).number }
   claim identical(rng, if Runner.new called { runs.first_draw(old rng).rest } else { old rng })
 
+  // The search aims at the caller's own claim, with the caller's own sizes and budget.
+  claim before search.best_candidate(_, tried, budget, goal, _) {
+    identical(tried, datasets.neighboring_pairs(options.neighbors, limits, options.sizes))
+      and budget == options.search_runs
+      and goal.runs == options.confirming_runs
+      and identical(goal.delta, claimed.delta)
+  }
+
+  claim if succeeds {
+    runs.run.calls.size <= options.search_runs + 2 * options.confirming_runs
+  }
+
   // The search is over before confirming starts, and only what it chose is confirmed, once.
   claim Runner.count.calls.size <= 1
   claim before Runner.sample { Runner.count never called }

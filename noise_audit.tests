@@ -94,6 +94,33 @@ test "a leak that only the search saw counts for nothing" {
   expect found.verdict is :no_violation_found and found.lower_bound == 0.0
 }
 
+// The output is a count with too little noise. On datasets of an odd size, it's now and then NaN.
+fn audit_two_leaks(delta: F64, confirming_runs: Int) -> Report {
+  var rng = random.new(1)
+  audit(
+    (records, edit noise) => {
+      if records.size % 2 == 1 and noise.chance(0.02) { return F64.nan() }
+      F64(records.size) + laplace(0.5, edit noise)
+    },
+    Privacy { epsilon: 1.0, delta },
+    unit,
+    edit rng,
+    Options { sizes: [1], search_runs: 60_000, confirming_runs },
+  )
+}
+
+test "the search passes over a rare leak that delta covers, and finds a common one" {
+  expect audit_two_leaks(0.0, 10_000).event == :not_a_number
+
+  found = audit_two_leaks(0.03, 10_000)
+  expect found.event is :range(_, _) and found.verdict is :violation
+}
+
+test "the search passes over a leak that's too rare for the confirming runs" {
+  found = audit_two_leaks(0.0, 300)
+  expect found.event is :range(_, _) and found.verdict is :violation
+}
+
 test "the function's failure stops the audit" {
   var rng = random.new(1)
   expect audit((_, edit _) => fail Broken {}, claimed, unit, edit rng) fails Broken {}

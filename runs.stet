@@ -35,6 +35,9 @@ pub fn Runner.sample<E>(
   runs: Int,
 ) -> List<F64> fails E {
   claim if succeeds { @has_counted(old self, run.calls.size) }
+  claim if succeeds {
+    run.calls.size == max(runs, 0) and result.size == run.calls.size
+  }
 
   var outputs = List<F64>()
   for _ in 0..runs { outputs.push(@run_next(noisy, dataset)) }

@@ -22,9 +22,21 @@ type Entrant { at: Size, pick: Pick }
 // Returns the smallest budget that gives every dataset a run in the first round.
 pub fn fewest_runs(pair_count: Size) -> Int { 2 * pair_count * round_count(pair_count) }
 
+// The rounds that it takes to leave one pair.
+spec fn rounds_for(pair_count: Int) -> Int {
+  claim result >= 1
+  decreases pair_count
+
+  if pair_count <= thinning { 1 } else { 1 + rounds_for(pair_count.ceil_div(thinning)) }
+}
+
 fn round_count(pair_count: Size) -> Int {
+  claim result == rounds_for(pair_count)
+
   var rounds = 1, left = pair_count
   while left > thinning {
+    invariant rounds - 1 + rounds_for(left) == rounds_for(pair_count)
+
     left = left.ceil_div(thinning)
     rounds += 1
   }
@@ -60,14 +72,25 @@ pub fn best_candidate<E>(
 
   claim if succeeds { runner.has_counted(old runner, runs.run.calls.size) }
 
+  claim if succeeds { runs.run.calls.size <= budget }
+
+  // Every event is picked for the caller's goal.
+  claim before ranges.best_event(_, _, aim) { identical(aim, goal) }
+
   round_budget = budget / round_count(pairs.size)
   var contenders = List<Size>.filled_by(pairs.size, at => at)
   loop {
     invariant runner.has_counted(old runner, runs.run.calls.size)
 
+    // What's been spent leaves a share of the budget for each round that's still to come.
+    invariant runs.run.calls.size + round_budget * rounds_for(contenders.size) <= budget
+
     runs_each = round_budget / (2 * contenders.size)
     var entrants = List<Entrant>()
+    spec spent = runs.run.calls.size
     for at in contenders {
+      invariant runs.run.calls.size == spent + 2 * runs_each * entrants.size
+
       first = runner.sample(noisy, pairs[at].first, runs_each)
       second = runner.sample(noisy, pairs[at].second, runs_each)
       entrants.push(Entrant { at, pick: ranges.best_event(first, second, goal) })
