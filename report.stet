@@ -26,6 +26,14 @@ pub type Report {
   claim (@verdict is :violation) == (@lower_bound > @claimed.epsilon)
   claim 0.0 <= @claimed.delta < 1.0 and 0.0 < @confidence < 1.0
   claim identical(@lower_bound, leakage.lower_bound(@counts, @claimed.delta, @confidence))
+  claim identical(
+    @detection_limit,
+    leakage.lower_bound(
+      Counts { runs: @counts.runs, first_hits: @counts.runs, second_hits: 0 },
+      @claimed.delta,
+      @confidence,
+    ),
+  )
 
 // Judges a claim by the counts of the confirming runs.
 pub fn judge(
@@ -48,6 +56,8 @@ pub Report is Shown {
     claim if @verdict is :no_violation_found {
       result.starts_with("No violation found. This is not proof that the claim holds.")
     }
+
+    claim if @verdict is :violation { result.starts_with("Violation:") }
 
     headline = match @verdict {
       :violation => "Violation: the confidence bound exceeds the claim."

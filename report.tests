@@ -38,3 +38,30 @@ test "a claim that the runs could never refute gets a warning" {
   expect report.verdict is :no_violation_found
   expect "{report}".ends_with("since 1,000 runs can't show an epsilon above 5.6.")
 }
+
+// No two of these numbers are alike, so none can be printed in place of another. The bounds were
+// worked out separately, and the detection limit would be 4.89 with a delta of 0.
+test "a report with no violation shows each of its own numbers" {
+  pair = Pair { first: [-1.5, 7.0, 7.0, 7.0, -1.5], second: [7.0, 7.0, 7.0, -1.5] }
+  counts = Counts { runs: 400, first_hits: 390, second_hits: 12 }
+  report = judge(Privacy { epsilon: 4.75, delta: 0.25 }, 0.9, pair, :range(-8.0, 6.5), counts)
+  expect "{report}" == """
+    No violation found. This is not proof that the claim holds.
+    Claimed:        epsilon = 4.75, delta = 0.25
+    Lower bound:    epsilon >= 2.687, with confidence 0.9
+    Event:          -8 <= output <= 6.5
+    First dataset:  [-1.5, 7 (3 times), -1.5]
+                    390 of 400 fresh runs gave the event
+    Second dataset: [7 (3 times), -1.5]
+                    12 of 400 fresh runs gave the event
+    Warning: no function could have failed this audit, since 400 runs can't show an epsilon above 4.6.
+    """
+}
+
+test "there's a warning exactly when even a perfect split would be no violation" {
+  delta = each(0.0, 1e-5, 0.5, 0.999)
+  highest = report_of(Privacy { epsilon: 0.0, delta }, 1000, 0).lower_bound
+  claimed = Privacy { epsilon: each(0.0, highest.nextafter(0.0), highest, highest + 0.1), delta }
+  could_fail = report_of(claimed, 1000, 0).verdict is :violation
+  expect "{report_of(claimed, 300, 100)}".contains("Warning") == not could_fail
+}
