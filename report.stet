@@ -91,7 +91,11 @@ fn Report.evidence(self) -> Text {
 // Rounds a bound down, so that the text doesn't overstate it. A bound that only just exceeds the
 // claim keeps all its digits, or it would seem not to.
 fn bound_text(bound: F64, claimed: Privacy) -> Text {
-  rounded = (bound * 1000.0).floor() / 1000.0
+  var thousandths = (bound * 1000.0).floor()
+
+  // The product may itself have been rounded up.
+  if thousandths / 1000.0 > bound { thousandths -= 1.0 }
+  rounded = thousandths / 1000.0
   if rounded <= claimed.epsilon < bound { "{bound}" } else { "{rounded}" }
 }
 

@@ -65,3 +65,21 @@ test "there's a warning exactly when even a perfect split would be no violation"
   could_fail = report_of(claimed, 1000, 0).verdict is :violation
   expect "{report_of(claimed, 300, 100)}".contains("Warning") == not could_fail
 }
+
+// Multiplying by 1,000 can round a bound such as 0.11699999999999999 up to a whole number.
+test "a bound that's just under a thousandth is still rounded down" {
+  for thousandths in 1..=12_000 {
+    bound = (F64(thousandths) / 1000.0).nextafter(0.0)
+    expect bound_text(bound, Privacy { epsilon: bound }) == "{F64(thousandths - 1) / 1000.0}"
+  }
+}
+
+test "a printed bound is never overstated, and exceeds the claim just when the bound does" (
+  draw: u32,
+) {
+  bound = F64(draw) / 1e8
+  epsilon = each(0.0, 1.0, bound, bound.nextafter(0.0), max(bound - 0.0005, 0.0))
+  printed = bound_text(bound, Privacy { epsilon }).to_float() else panic("it's a number")
+  expect bound - 0.0011 < printed <= bound
+  expect (printed > epsilon) == (bound > epsilon)
+}
