@@ -36,7 +36,14 @@ fn Limits.value_at(self, fraction: F64) -> F64 {
 
 pub data Pair { first: List<F64>, second: List<F64> }
 
-pub fn Pair.swapped(self) -> Pair { Pair { first: @second, second: @first } }
+pub fn Pair.swapped(self) -> Pair {
+  claim identical(result.first, @second) and identical(result.second, @first)
+
+  Pair { first: @second, second: @first }
+}
+
+// The records of the larger dataset.
+pub spec fn Pair.size(self) -> Int { max(@first.size, @second.size) }
 
 // Whether the datasets differ by exactly one record, and have only records within the limits.
 pub spec fn Pair.is_fair(self, neighbors: Neighbors, limits: Limits) -> Bool {
@@ -58,8 +65,17 @@ spec fn has_one_replaced(first: [F64], second: [F64]) -> Bool {
   }
 }
 
+// This doesn't call `allows`, so that a slip there can't change the claims too.
 pub spec fn is_within(records: [F64], limits: Limits) -> Bool {
-  every record in records { limits.allows(record) }
+  every record in records {
+    limits.low <= record
+      and record <= limits.high
+      and if limits.whole_numbers { record.floor() == record }
+  }
+}
+
+pub spec fn can_differ(neighbors: Neighbors, limits: Limits) -> Bool {
+  neighbors is :add_or_remove or limits.low < limits.high
 }
 
 // Returns the pairs to try, none of them twice. A size counts the records of the larger dataset.
@@ -68,9 +84,18 @@ pub fn neighboring_pairs(neighbors: Neighbors, limits: Limits, sizes: [Int]) -> 
   require limits.is_valid(), sizes.all(size => size >= 1)
   claim every pair in result { pair.is_fair(neighbors, limits) }
 
+  // There's something to try whenever two datasets can differ, and only at the sizes asked for.
+  claim result.is_empty() == (sizes.is_empty() or not can_differ(neighbors, limits))
+  claim every pair in result { sizes.has(pair.size()) }
+
   var pairs = List<Pair>()
-  for size in sizes {
-    for others in backgrounds(limits, size - 1) {
+  spec has_pairs = can_differ(neighbors, limits)
+  for sizes_done, size in sizes {
+    invariant (pairs.size > 0) == (has_pairs and sizes_done > 0)
+
+    for backgrounds_done, others in backgrounds(limits, size - 1) {
+      invariant (pairs.size > 0) == (has_pairs and (sizes_done > 0 or backgrounds_done > 0))
+
       // A function that cuts its input short, or weights it by order, treats the ends differently.
       for at in [0, others.size] {
         for pair in pairs_around(others, at, neighbors, limits) { pairs.push_unique(pair) }
@@ -87,6 +112,7 @@ pub fn neighboring_pairs(neighbors: Neighbors, limits: Limits, sizes: [Int]) -> 
 fn backgrounds(limits: Limits, size: Size) -> List<List<F64>> {
   require limits.is_valid()
   claim every records in result { is_within(records, limits) }
+  claim result.size > 0 and every records in result { records.size == size }
 
   splits = low_counts(size).map(lows => {
     List.filled_by(size, at => if at < lows { limits.low } else { limits.high })
@@ -113,6 +139,9 @@ fn pairs_around(others: [F64], at: Size, neighbors: Neighbors, limits: Limits) -
   claim if is_within(others, limits) {
     every pair in result { pair.is_fair(neighbors, limits) }
   }
+
+  claim (result.size > 0) == can_differ(neighbors, limits)
+  claim every pair in result { pair.size() == others.size + 1 }
 
   (low, middle, high) = (limits.low, limits.value_at(0.5), limits.high)
   var pairs = List<Pair>()

@@ -47,6 +47,35 @@ test "some pair has records that are spread between the limits" {
     .any(pair => pair.second == [0.0, 1.0, 2.0, 3.0, 4.0, 5.0, 6.0, 7.0, 8.0])
 }
 
+test "the record that differs is tried at both ends, at each limit and halfway" {
+  limits = Limits { low: 0.0, high: 8.0 }
+  others = each<List<F64>>([0.0, 0.0], [0.0, 8.0], [8.0, 8.0], [4.0, 4.0])
+  added = neighboring_pairs(:add_or_remove, limits, [3])
+  for record in [0.0, 4.0, 8.0] {
+    expect added.has(Pair { first: [record] + others, second: others })
+    expect added.has(Pair { first: others + [record], second: others })
+  }
+
+  replaced = neighboring_pairs(:replace, limits, [3])
+  for (one, other) in [(8.0, 0.0), (4.0, 0.0), (8.0, 4.0)] {
+    expect replaced.has(Pair { first: [one] + others, second: [other] + others })
+    expect replaced.has(Pair { first: others + [one], second: others + [other] })
+  }
+}
+
+test "in a large dataset, the other records are tried all low and all high" {
+  pairs = neighboring_pairs(:add_or_remove, Limits { low: 0.0, high: 8.0 }, [100])
+  others = List.filled(99, each(0.0, 8.0))
+  expect pairs.any(pair => pair.second == others)
+}
+
+test "each size gets its own pairs once, however the sizes are listed" {
+  (neighbors, limits) = (each(Neighbors.all), Limits { low: 0.0, high: 8.0 })
+  pairs = neighboring_pairs(neighbors, limits, [12, 1, 3, 12, 1])
+  expect pairs == [12, 1, 3].flat_map(size => neighboring_pairs(neighbors, limits, [size]))
+  expect pairs.all(pair => pairs.count(other => other == pair) == 1)
+}
+
 test "every pair differs by one record, and keeps to its size and its limits" {
   neighbors = each(Neighbors.all)
   limits = each(

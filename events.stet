@@ -5,6 +5,13 @@
 pub type Event = range(F64, F64) | not_a_number
 
 pub fn Event.has(self, output: F64) -> Bool {
+  // The claims about counts use this function too, so it needs its own.
+  claim if output.is_nan() {
+    result == (self is :not_a_number)
+  } else {
+    result == (self is :range(low, high) and output >= low and output <= high)
+  }
+
   match self {
     :range(low, high) => low <= output <= high
     :not_a_number => output.is_nan()
