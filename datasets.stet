@@ -14,6 +14,8 @@ pub type Neighbors = add_or_remove | replace
 pub data Limits { low: F64, high: F64, whole_numbers: Bool = false }
 
 pub fn Limits.is_valid(self) -> Bool {
+  claim result == (@low.is_finite() and @high.is_finite() and is_within([@low, @high], self))
+
   @low.is_finite() and @high.is_finite() and @allows(@low) and @allows(@high)
 }
 

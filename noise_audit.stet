@@ -76,6 +76,13 @@ pub fn audit<E>(
   edit rng: Rng,
   options: Options = Options {},
 ) -> Report fails SettingError | E {
+  // Bad settings are refused before any run. Good ones give a report, unless the function fails.
+  claim if are_usable(claimed, limits, options) {
+    fails == (runs.run failed _)
+  } else {
+    fails and runs.run never called
+  }
+
   // The function only sees datasets from pairs that differ by one record and keep to the limits.
   claim before search.best_candidate(_, tried, _, _, _) {
     every pair in tried { pair.is_fair(options.neighbors, limits) }
@@ -142,6 +149,23 @@ pub fn audit<E>(
   // Only one candidate is confirmed. Keeping the best of several would multiply the false alarms.
   counts = runner.count(noisy, chosen.pair, chosen.event, options.confirming_runs)
   report.judge(claimed, options.confidence, chosen.pair, chosen.event, counts)
+}
+
+spec fn are_usable(claimed: Privacy, limits: Limits, options: Options) -> Bool {
+  claimed.epsilon.is_finite()
+    and claimed.epsilon >= 0.0
+    and claimed.delta >= 0.0
+    and claimed.delta < 1.0
+    and options.confidence > 0.0
+    and options.confidence < 1.0
+    and limits.is_valid()
+    and datasets.can_differ(options.neighbors, limits)
+    and options.sizes.size > 0
+    and (every size in options.sizes { size > 0 })
+    and options.confirming_runs > 0
+    and options.search_runs >= search.fewest_runs(
+      datasets.neighboring_pairs(options.neighbors, limits, options.sizes).size
+    )
 }
 
 // Each test is written so that NaN fails it.

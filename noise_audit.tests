@@ -163,6 +163,40 @@ test "a setting that's just out of range is refused" {
   ) fails SettingError.nothing_to_replace
 }
 
+test "a refusal says which setting is wrong, and what would do" {
+  (problem, words) = each(
+    (SettingError.epsilon, "epsilon has to be finite, and at least 0"),
+    (SettingError.delta, "delta has to be at least 0, and less than 1"),
+    (SettingError.limits, "the limits have to be finite, in order, and whole"),
+    (SettingError.confidence, "confidence has to be more than 0, and less than 1"),
+    (SettingError.sizes, "sizes needs at least one size"),
+    (SettingError.confirming_runs, "confirming_runs has to be at least 1"),
+    (SettingError.nothing_to_replace, "a record can't be replaced"),
+    (SettingError.too_few_search_runs(6), "search_runs has to be at least 6 "),
+  )
+
+  expect "{problem}".starts_with(words)
+}
+
+test "the fewest search runs that a refusal asks for are enough, and one fewer isn't" {
+  options = Options { neighbors: each(Neighbors.all), search_runs: 0, confirming_runs: 1 }
+  var fewest = 0
+  _ = audit_unrun(claimed, unit, options) catch SettingError(problem) {
+    if problem is :too_few_search_runs(needed) { fewest = needed }
+  }
+
+  expect audit_unrun(claimed, unit, Options {
+    ..options,
+    search_runs: fewest - 1,
+  }) fails SettingError.too_few_search_runs(fewest)
+
+  var rng = random.new(1)
+  expect audit((_, edit noise) => noise.float(), claimed, unit, edit rng, Options {
+    ..options,
+    search_runs: fewest,
+  }) succeeds
+}
+
 test "any outputs at all give a report, at the extremes of the settings" (outputs: List<F64>) {
   var rng = random.new(1), calls = 0
   options = Options {

@@ -34,6 +34,7 @@ pub fn Runner.sample<E>(
   dataset: [F64],
   runs: Int,
 ) -> List<F64> fails E {
+  claim fails == (run failed _)
   claim if succeeds { @has_counted(old self, run.calls.size) }
   claim if succeeds {
     run.calls.size == max(runs, 0) and result.size == run.calls.size
@@ -53,6 +54,7 @@ pub fn Runner.count<E>(
   runs: Int,
 ) -> Counts fails E {
   require runs >= 1
+  claim fails == (run failed _)
 
   // The counts are of runs that this call made, and of nothing else.
   claim if succeeds {
@@ -86,6 +88,7 @@ fn Runner.hits<E>(
   event: Event,
   runs: Int,
 ) -> Int fails E {
+  claim fails == (run failed _)
   claim if succeeds {
     run.calls.size == max(runs, 0) and result == hits_among(run.calls, event)
   }

@@ -53,6 +53,7 @@ pub fn best_candidate<E>(
   edit runner: Runner,
 ) -> Candidate fails E {
   require pairs.size >= 1, budget >= fewest_runs(pairs.size), goal.runs >= 1
+  claim fails == (runs.run failed _)
   claim if succeeds {
     any pair in pairs {
       identical(result.pair, pair) or identical(result.pair, pair.swapped())
