@@ -30,6 +30,19 @@ test "a sum with half the noise is a violation" {
   expect found.verdict is :violation and 1.6 < found.lower_bound <= 2.0
 }
 
+test "the defaults are those that README.md promises" {
+  expect Options {} == Options {
+    neighbors: :add_or_remove,
+    confidence: 0.99,
+    sizes: [1, 2, 10, 100],
+    search_runs: 2_000_000,
+    confirming_runs: 250_000,
+  }
+
+  expect Privacy { epsilon: 1.0 }.delta == 0.0
+  expect not Limits { low: 0.0, high: 1.0 }.whole_numbers
+}
+
 test "a seed repeats its audit" {
   expect "{audit_sum(1.0, 7)}" == "{audit_sum(1.0, 7)}"
   expect audit_sum(1.0, 7).counts != audit_sum(1.0, 8).counts

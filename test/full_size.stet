@@ -60,10 +60,18 @@ fn confirm_report(calls: [Call], report: Report) {
   confirm_counted(confirming[runs..], report.pair.second, report.counts.second_hits, report)
 }
 
+// A caller who passes no options gets what README.md promises.
+fn confirm_defaults(report: Report) {
+  confirm(report.confidence == 0.99, "the confidence is 0.99")
+  confirm(report.counts.runs == 250_000, "each dataset had 250,000 confirming runs")
+  confirm(report.detection_limit.to_fixed(1) == "10.8", "the detection limit is about 10.8")
+}
+
 fn main() {
   var rng = random.new(1), calls = List<Call>()
   report = watched_audit(edit calls, edit rng)
   confirm_report(calls, report)
+  confirm_defaults(report)
 
   var draws = calls.map(call => call.first_draw)
   draws.sort()
