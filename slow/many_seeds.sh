@@ -1,9 +1,9 @@
 #!/bin/sh
-# Runs the audits of known mechanisms over 100 seeds, where the gate only has time for three. Run it
+# Runs the audits of the mechanisms over 100 seeds, where the gate only has time for three. Run it
 # from the project's top after any change to the search. It takes about ten minutes.
 set -e
 mkdir -p tmp
-for name in known_mechanisms; do
+for name in known_mechanisms held_out_mechanisms; do
   stet build "test/$name.stet" -o "tmp/$name"
   "tmp/$name" 100
 done
