@@ -14,3 +14,12 @@ test "an event is written as a condition on the output" {
   expect "{Event.range(-infinity, infinity)}" == "output isn't NaN"
   expect "{Event.not_a_number}" == "output is NaN"
 }
+
+// Rounding an edge would name a different event from the one that was counted.
+test "an event's edges are written in full" {
+  (low, high) = (0.30000000000000004, 498.7648871029678)
+  expect "{Event.range(low, high)}" == "0.30000000000000004 <= output <= 498.7648871029678"
+  expect "{Event.range(low, low)}" == "output = 0.30000000000000004"
+  expect "{Event.range(low, F64.infinity())}" == "output >= 0.30000000000000004"
+  expect "{Event.range(-F64.infinity(), high)}" == "output <= 498.7648871029678"
+}

@@ -83,3 +83,38 @@ test "a printed bound is never overstated, and exceeds the claim just when the b
   expect bound - 0.0011 < printed <= bound
   expect (printed > epsilon) == (bound > epsilon)
 }
+
+test "a default audit that sees nothing at all says no more than that" {
+  pair = Pair { first: [1.0], second: [] }
+  counts = Counts { runs: 250_000, first_hits: 250_000, second_hits: 250_000 }
+  everything = Event.range(-F64.infinity(), F64.infinity())
+  expect "{judge(Privacy { epsilon: 1.0, delta: 1e-9 }, 0.99, pair, everything, counts)}" == """
+    No violation found. This is not proof that the claim holds.
+    Claimed:        epsilon = 1, delta = 1e-9
+    Lower bound:    epsilon >= 0, with confidence 0.99
+    Event:          output isn't NaN
+    First dataset:  [1]
+                    250,000 of 250,000 fresh runs gave the event
+    Second dataset: []
+                    250,000 of 250,000 fresh runs gave the event
+    """
+}
+
+type Record = F64 where it.is_finite()
+
+fn read_dataset(text: Str) -> List<F64> {
+  var records = List<F64>()
+  for group in text.trim_prefix("[").trim_suffix("]").split(',') {
+    if group.is_empty() { continue }
+    (value, repeats) = group.trim().cut_text(" (")
+    times = (repeats else "1").trim_suffix(" times)").to_int() else panic("it's a count")
+    records.grow_by(times, value.to_float() else panic("it's a number"))
+  }
+
+  records
+}
+
+test "a dataset can be read back from its text" (groups: List<(Record, u8)>) {
+  records = groups.flat_map(((record, times)) => List<F64>.filled(times, record))
+  expect read_dataset(dataset_text(records)) == records
+}
