@@ -4,6 +4,7 @@ test "the limits are just outside ones that were worked out to 60 digits" {
     (1, 20, 0.025, 0.0012650894979498036, 0.24873276277202777),
     (81, 263, 0.025, 0.25273674558527115, 0.36762192260135135),
     (3, 1_000, 1e-9, 1.8197653186989264e-06, 0.028775592774300758),
+    (1, 1_000, 1e-16, 1e-19, 0.0397763735681889),
     (73_106, 200_000, 0.005, 0.36275696591210177, 0.36830943824568485),
     (2_500_000, 5_000_000, 0.025, 0.4995616388358608, 0.5004383611641392),
     (40, 1_000_000_000, 0.025, 2.8576586590721756e-08, 5.446864656994026e-08),

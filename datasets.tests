@@ -39,7 +39,8 @@ test "some pair moves a median from limit to limit, however its rank is rounded"
 }
 
 test "in a small dataset, some pair moves any quantile from limit to limit" {
-  expect moves_rank(10, each(0..10))
+  size = each(10, 11)
+  expect moves_rank(size, each(0..size))
 }
 
 test "some pair has records that are spread between the limits" {

@@ -16,6 +16,8 @@ const references = [
   ((1_000, 300, 100), 0.0, 0.95, 0.8148878776007988, 1e-10),
   ((250_000, 127_974, 17_402), 0.0, 0.99, 1.9713912969381481, 1e-9),
   ((250_000, 2_000, 150), 1e-3, 0.99, 2.182959181253055, 1e-8),
+  ((250_000, 40, 0), 1e-5, 0.99, 1.4718759371501929, 1e-7),
+  ((250_000, 127_974, 17_402), 0.0, 1.0 - 1e-15, 1.9213599809818053, 1e-9),
   ((10 * million, 5 * million, 2_500_000), 0.0, 0.99, 0.6909216798707515, 1e-9),
   ((billion, 600 * million, 200 * million), 0.1, 0.99, 0.9160480114717649, 1e-8),
   ((1_000 * billion, 500 * billion, 250 * billion), 0.0, 0.999999, 0.6931338163597401, 1e-7),
