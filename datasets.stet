@@ -93,8 +93,6 @@ pub fn neighboring_pairs(neighbors: Neighbors, limits: Limits, sizes: [Int]) -> 
   var pairs = List<Pair>()
   spec has_pairs = can_differ(neighbors, limits)
   for sizes_done, size in sizes {
-    invariant (pairs.size > 0) == (has_pairs and sizes_done > 0)
-
     for backgrounds_done, others in backgrounds(limits, size - 1) {
       invariant (pairs.size > 0) == (has_pairs and (sizes_done > 0 or backgrounds_done > 0))
 

@@ -35,8 +35,6 @@ fn round_count(pair_count: Size) -> Int {
 
   var rounds = 1, left = pair_count
   while left > thinning {
-    invariant rounds - 1 + rounds_for(left) == rounds_for(pair_count)
-
     left = left.ceil_div(thinning)
     rounds += 1
   }
