@@ -13,6 +13,8 @@
 5. The bound is above my function's true leakage no more often than the confidence allows.
 6. Finding no violation is never called proof.
 7. The datasets, the range and the counts in a report are the ones that its bound came from.
+8. An audit takes one number from my generator, so the next audit doesn't repeat its runs. It takes none if a setting is refused.
+9. I'm warned whenever no function could have failed the audit.
 
 ## Other rules that a user would notice
 - Outputs are compared as numbers, so 0 and -0 are one output, and so are all NaNs.
@@ -21,5 +23,4 @@
 - The other records are all halfway, spread evenly, or split between the two limits. Up to 10 of them are split in every way. More are all low, all high, or half and half.
 - With `:replace`, limits that allow only one value are refused, since no two datasets could differ.
 - `search_runs` has to give each dataset one run in the search's first round. The error says how many that takes.
-- An audit takes one number from the caller's generator, and none if a setting is refused.
 - The report's text rounds a bound down to three places, unless that would hide that it exceeds the claim.
