@@ -134,6 +134,13 @@ test "the search passes over a leak that's too rare for the confirming runs" {
   expect found.event is :range(_, _) and found.verdict is :violation
 }
 
+test "a function with no noise is caught with the fewest search runs" {
+  var rng = random.new(1)
+  options = Options { sizes: [1], search_runs: 6, confirming_runs: 100 }
+  expect audit((records, edit _) => records.sum(), claimed, unit, edit rng, options).verdict
+    is :violation
+}
+
 test "the function's failure stops the audit" {
   var rng = random.new(1)
   expect audit((_, edit _) => fail Broken {}, claimed, unit, edit rng) fails Broken {}
