@@ -141,6 +141,31 @@ test "a function with no noise is caught with the fewest search runs" {
     is :violation
 }
 
+// Only the pairs of one size leak, and they give everything away.
+test "a function with no noise gets the detection limit, whatever the settings" (
+  spare_runs: u8,
+  more_confirming_runs: u8,
+) {
+  privacy = Privacy { epsilon: 0.0, delta: each(0.0, 0.5) }
+  leaky_size = each(1, 3)
+  var options = Options {
+    neighbors: each(Neighbors.all),
+    confidence: each(0.5, 0.99),
+    sizes: [1, 3],
+    confirming_runs: 1 + Int(more_confirming_runs),
+  }
+
+  pairs = datasets.neighboring_pairs(options.neighbors, unit, options.sizes)
+  options.search_runs = search.fewest_runs(pairs.size) + spare_runs
+
+  var rng = random.new(1)
+  found = audit((records, edit _) => {
+    if records.size == leaky_size { records.sum() } else { 0.0 }
+  }, privacy, unit, edit rng, options)
+
+  expect found.lower_bound == found.detection_limit
+}
+
 test "the function's failure stops the audit" {
   var rng = random.new(1)
   expect audit((_, edit _) => fail Broken {}, claimed, unit, edit rng) fails Broken {}

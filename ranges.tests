@@ -73,3 +73,22 @@ test "every span is at least a third filled by one that's visited" {
     }
   }
 }
+
+fn surplus(event: Event, likelier: [F64], rarer: [F64]) -> Int {
+  likelier.count(x => event.has(x)) - rarer.count(x => event.has(x))
+}
+
+test "however slight a difference is, it's picked, and it outscores none" (
+  draws: List<(u8, u8)>,
+  more_runs: u8,
+) {
+  first = [0.0] + draws.map(draw => odd_outputs[draw.0 % 8])
+  second = [0.0] + draws.map(draw => odd_outputs[draw.1 % 8])
+  goal = Goal { ..ample, runs: 1 + Int(more_runs) }
+  pick = best_event(first, second, goal)
+  if odd_outputs.any(x => surplus(:range(x, x), first, second) != 0) {
+    sign = if pick.is_likelier_on_first { 1 } else { -1 }
+    expect sign * surplus(pick.event, first, second) > 0
+    expect pick.score > best_event(first, first, goal).score
+  }
+}

@@ -57,9 +57,8 @@ fn main() -> u8 {
     Console.print("{claimed}: {alarms} false alarms in {distinct_audits} distinct audits")
     if alarms > most_allowed or distinct_audits < audits { return 1 }
 
-    // With no alarms at all, the audits weren't near enough to the claim to test the bound. That's
-    // so at an epsilon of 0, where the search settles for an event that always happens.
-    if claimed.epsilon > 0.0 and alarms == 0 { return 1 }
+    // With no alarms at all, the audits weren't near enough to the claim to test the bound.
+    if alarms == 0 { return 1 }
   }
 
   0
