@@ -15,7 +15,7 @@ const two_ended_caution = 5.0
 // What the confirming runs will be: how many on each dataset, and the delta that they must beat.
 pub data Goal { runs: Int, delta: F64 }
 
-// The score is a cautious guess at e^epsilon.
+// A higher score is better. Above 1, it's a cautious guess at e^epsilon.
 pub data Pick { event: Event, is_likelier_on_first: Bool, score: F64 }
 
 // How many outputs of each sample are in some set.
@@ -102,10 +102,21 @@ fn Tally.event(self, start: Size, end: Size) -> Event {
 }
 
 fn Scorer.pick(self, event: Event, hits: Hits, caution: F64) -> Pick {
-  likelier = @rough_limit(max(hits.first, hits.second), -caution)
-  rarer = @rough_limit(min(hits.first, hits.second), caution)
-  score = (likelier - @goal.delta) / rarer
+  score = @score(max(hits.first, hits.second), min(hits.first, hits.second), caution)
   Pick { event, is_likelier_on_first: hits.first >= hits.second, score }
+}
+
+fn Scorer.score(self, more_hits: Int, fewer_hits: Int, caution: F64) -> F64 {
+  surplus = F64(more_hits - fewer_hits) / F64(@sample_size) - @goal.delta
+  if surplus <= 0.0 { return surplus }
+
+  likelier = @rough_limit(more_hits, -caution) - @goal.delta
+  rarer = @rough_limit(fewer_hits, caution)
+  if likelier > rarer { return likelier / rarer }
+
+  // The surplus may be luck, so this is the share of the caution that it would withstand. A ratio
+  // under 1 would only favor the events that nearly always happen, which can show the least.
+  surplus / (surplus + rarer - likelier)
 }
 
 // Returns a limit on a chance, z standard errors from the rate that was seen. It's far cheaper than
