@@ -134,6 +134,42 @@ test "the search passes over a leak that's too rare for the confirming runs" {
   expect found.event is :range(_, _) and found.verdict is :violation
 }
 
+const cycle_runs = 1_000
+
+// The function answers about one bit, with no luck involved. In each cycle of calls, a 0 gives 300
+// yeses and a 1 gives `yeses`. A 1 also gives `giveaways` NaNs, in place of some noes.
+fn audit_in_cycles(yeses: Int, giveaways: Int, confidence: F64) -> Report {
+  var rng = random.new(1), calls = 0
+  audit(
+    (records, edit _) => {
+      calls += 1
+      at = calls % cycle_runs
+      if records[0] == 0.0 {
+        return if at < 300 { 1.0 } else { 0.0 }
+      }
+
+      if at < yeses { 1.0 } else if at < yeses + giveaways { F64.nan() } else { 0.0 }
+    },
+    Privacy { epsilon: 0.1 },
+    Limits { low: 0.0, high: 1.0, whole_numbers: true },
+    edit rng,
+    Options {
+      neighbors: :replace,
+      confidence,
+      sizes: [1],
+      search_runs: 2 * cycle_runs,
+      confirming_runs: cycle_runs,
+    },
+  )
+}
+
+test "the search passes over a leak that's too rare for the confidence" {
+  expect audit_in_cycles(600, 50, 0.99).event == :not_a_number
+
+  found = audit_in_cycles(600, 50, 1.0 - 1e-12)
+  expect found.event is :range(_, _) and found.verdict is :violation
+}
+
 test "a function with no noise is caught with the fewest search runs" {
   var rng = random.new(1)
   options = Options { sizes: [1], search_runs: 6, confirming_runs: 100 }
