@@ -170,6 +170,21 @@ test "the search passes over a leak that's too rare for the confidence" {
   expect found.event is :range(_, _) and found.verdict is :violation
 }
 
+type Yeses = Int where 300 <= it <= 850
+type Giveaways = Int where 1 <= it <= 150
+type Nines = Int where 1 <= it <= 15
+
+// The search's limits are rough, so it may pick the lesser of two events that are nearly as good.
+test "at any confidence, a second leak doesn't hide the first" (
+  yeses: Yeses,
+  giveaways: Giveaways,
+  nines: Nines,
+) {
+  confidence = 1.0 - F64(0.1).powi(nines)
+  alone = audit_in_cycles(yeses, 0, confidence).lower_bound
+  expect audit_in_cycles(yeses, giveaways, confidence).lower_bound >= alone - 0.05
+}
+
 test "a function with no noise is caught with the fewest search runs" {
   var rng = random.new(1)
   options = Options { sizes: [1], search_runs: 6, confirming_runs: 100 }
