@@ -66,7 +66,7 @@ Proved, for any settings and any function, including one that fails or keeps sta
 - Every pair that's searched or reported differs by exactly one record under the definition that you chose. Your function never gets a record outside your limits.
 - A run calls your function once, on the whole of its dataset, with the random stream that has the run's number, and uses its output unchanged. No two runs of an audit have the same number.
 - The streams' seed is the next number from your generator, which moves on by just that one. A refused audit leaves it alone.
-- The search is given your sizes, your delta and your number of confirming runs, and a finished audit has kept to `search_runs`. The search ends before confirming starts, and only the pair and the event that it chose are confirmed, once.
+- The search is given your sizes, your delta, your confidence and your number of confirming runs, and a finished audit has kept to `search_runs`. The search ends before confirming starts, and only the pair and the event that it chose are confirmed, once.
 - The report's counts are of those confirming runs alone, on its own datasets and event. Its bound comes from those counts, and its detection limit from a perfect split of as many runs, both with your delta and confidence.
 - The verdict is a violation exactly when the bound exceeds your epsilon, and the report's text then begins "Violation:". Otherwise it begins "No violation found. This is not proof that the claim holds."
 - Bad settings are refused before any run. Good ones fail only if your function does.

@@ -101,12 +101,13 @@ pub fn audit<E>(
   claim every Runner.new returned made { made.seed == runs.first_draw(old rng).number }
   claim identical(rng, if Runner.new called { runs.first_draw(old rng).rest } else { old rng })
 
-  // The search aims at the caller's own claim, with the caller's own sizes and budget.
+  // The search aims at the caller's own claim, with the caller's own sizes, budget and confidence.
   claim before search.best_candidate(_, tried, budget, goal, _) {
     identical(tried, datasets.neighboring_pairs(options.neighbors, limits, options.sizes))
       and budget == options.search_runs
       and goal.runs == options.confirming_runs
       and identical(goal.delta, claimed.delta)
+      and identical(goal.confidence, options.confidence)
   }
 
   claim if succeeds {
@@ -143,7 +144,12 @@ pub fn audit<E>(
   if options.search_runs < fewest { fail SettingError.too_few_search_runs(fewest) }
 
   var runner = Runner.new(edit rng)
-  goal = Goal { runs: options.confirming_runs, delta: claimed.delta }
+  goal = Goal {
+    runs: options.confirming_runs,
+    delta: claimed.delta,
+    confidence: options.confidence,
+  }
+
   chosen = search.best_candidate(noisy, pairs, options.search_runs, goal, edit runner)
 
   // Only one candidate is confirmed. Keeping the best of several would multiply the false alarms.

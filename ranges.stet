@@ -12,8 +12,12 @@ import ./events { Event }
 const usual_caution = 4.0
 const two_ended_caution = 5.0
 
-// What the confirming runs will be: how many on each dataset, and the delta that they must beat.
-pub data Goal { runs: Int, delta: F64 }
+// Those cautions are enough for a bound with up to this confidence.
+const usual_confidence = 0.99
+
+// What the confirming runs will be: how many on each dataset, the delta that they must beat, and
+// the confidence of their bound.
+pub data Goal { runs: Int, delta: F64, confidence: F64 }
 
 // A higher score is better. Above 1, it's a cautious guess at e^epsilon.
 pub data Pick { event: Event, is_likelier_on_first: Bool, score: F64 }
@@ -35,11 +39,12 @@ pub fn best_event(take first: List<F64>, take second: List<F64>, goal: Goal) -> 
   tally = Tally.of(sorted_numbers(first), sorted_numbers(second))
   size = tally.values.size
 
-  var best = scorer.pick(:not_a_number, nans, usual_caution)
+  extra = scorer.extra_caution()
+  var best = scorer.pick(:not_a_number, nans, usual_caution + extra)
   for_each_span(size, (start, end) => {
     is_two_ended = start > 0 and end < size and end - start > 1
     caution = if is_two_ended { two_ended_caution } else { usual_caution }
-    pick = scorer.pick(tally.event(start, end), tally.hits(start, end), caution)
+    pick = scorer.pick(tally.event(start, end), tally.hits(start, end), caution + extra)
     if pick.score > best.score { best = pick }
   })
 
@@ -100,6 +105,16 @@ fn Tally.event(self, start: Size, end: Size) -> Event {
   high = if end == @values.size { F64.infinity() } else { @values[end - 1] }
   :range(low, high)
 }
+
+// A higher confidence widens the bound's limits, which costs a rare event the most. Those limits
+// come from the confirming runs, so the widening is fewer of a smaller sample's standard errors.
+fn Scorer.extra_caution(self) -> F64 {
+  widening = max(limit_width(@goal.confidence) - limit_width(usual_confidence), 0.0)
+  widening * min(F64(@sample_size) / F64(@goal.runs), 1.0).sqrt()
+}
+
+// Returns about how many standard errors each of a bound's two limits is from the rate that's seen.
+fn limit_width(confidence: F64) -> F64 { (-2.0 * ((1.0 - confidence) / 2.0).ln()).sqrt() }
 
 fn Scorer.pick(self, event: Event, hits: Hits, caution: F64) -> Pick {
   score = @score(max(hits.first, hits.second), min(hits.first, hits.second), caution)

@@ -1,4 +1,4 @@
-const ample = Goal { runs: 100_000, delta: 0.0 }
+const ample = Goal { runs: 100_000, delta: 0.0, confidence: 0.99 }
 
 // Makes a sample from each value and how many times it came up.
 fn sample(parts: [(F64, Size)]) -> List<F64> {

@@ -1,4 +1,4 @@
-const goal = Goal { runs: 10_000, delta: 0.0 }
+const goal = Goal { runs: 10_000, delta: 0.0, confidence: 0.99 }
 
 fn numbered_pairs(count: Size) -> List<Pair> {
   List.filled_by(count, at => Pair { first: [], second: [F64(at)] })
