@@ -170,6 +170,11 @@ test "the search passes over a leak that's too rare for the confidence" {
   expect found.event is :range(_, _) and found.verdict is :violation
 }
 
+test "a leak that the search only glimpses is still confirmed" {
+  found = audit_in_cycles(300, 16, 0.99)
+  expect found.event == :not_a_number and found.verdict is :violation
+}
+
 type Yeses = Int where 300 <= it <= 850
 type Giveaways = Int where 1 <= it <= 150
 type Nines = Int where 1 <= it <= 15
