@@ -92,3 +92,12 @@ test "however slight a difference is, it's picked, and it outscores none" (
     expect pick.score > best_event(first, first, goal).score
   }
 }
+
+// An event and its opposite differ by as many hits, so the rarer one has the higher ratio.
+test "of two opposite events, the rarer is picked" (ones: u8, other_ones: u8) {
+  size = each(255, 2_000)
+  first = sample([(1.0, ones), (0.0, size - ones)])
+  second = sample([(1.0, other_ones), (0.0, size - other_ones)])
+  event = best_event(first, second, ample).event
+  expect (first + second).count(output => event.has(output)) <= size
+}
