@@ -175,6 +175,10 @@ test "a leak that the search only glimpses is still confirmed" {
   expect found.event == :not_a_number and found.verdict is :violation
 }
 
+test "a leak is shown by its yeses, and not by the commoner noes" {
+  expect audit_in_cycles(422, 1, 0.9).event == :range(1.0, F64.infinity())
+}
+
 type Yeses = Int where 300 <= it <= 850
 type Giveaways = Int where 1 <= it <= 150
 type Nines = Int where 1 <= it <= 15

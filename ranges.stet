@@ -142,6 +142,10 @@ fn Scorer.rough_limit(self, hits: Int, z: F64) -> F64 {
 
   // However large the sample, an event that's too rare for the confirming runs is no use.
   runs = F64(min(@sample_size, @goal.runs))
-  root = max((runs * rate + 0.375).sqrt() + z / 2.0 * (1.0 - rate).sqrt(), 0.0)
+
+  // An event that usually happens gets no credit for its smaller error, or it would beat its
+  // opposite, which has the same evidence and a higher ratio.
+  error = (1.0 - min(rate, 0.5)).sqrt() / 2.0
+  root = max((runs * rate + 0.375).sqrt() + z * error, 0.0)
   root * root / runs
 }
