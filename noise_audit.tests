@@ -268,6 +268,10 @@ test "a setting that's just out of range is refused" {
   ) fails SettingError.nothing_to_replace
 }
 
+test "a size that no memory could hold is refused" {
+  expect audit_unrun(claimed, unit, Options { sizes: [Int.max_value()] }) fails SettingError
+}
+
 test "a refusal says which setting is wrong, and what would do" {
   (problem, words) = each(
     (SettingError.epsilon, "epsilon has to be finite, and at least 0"),
