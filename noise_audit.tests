@@ -272,6 +272,19 @@ test "a size that no memory could hold is refused" {
   expect audit_unrun(claimed, unit, Options { sizes: [Int.max_value()] }) fails SettingError
 }
 
+type Huge = Int where it >= 1 << 40
+
+test "any setting that no memory could hold is refused" (huge: Huge, search_runs: Int) {
+  options = each(
+    Options { search_runs: huge },
+    Options { sizes: [huge], search_runs },
+    Options { sizes: [1, huge, huge, 2], search_runs },
+    Options { sizes: List.filled_by(1_000, at => huge / 1_000_000 + at), search_runs },
+  )
+
+  expect audit_unrun(claimed, unit, options) fails SettingError
+}
+
 test "a refusal says which setting is wrong, and what would do" {
   (problem, words) = each(
     (SettingError.epsilon, "epsilon has to be finite, and at least 0"),
