@@ -48,8 +48,9 @@ That takes about a fifth of a second in an optimized build. demo/main.stet audit
 | `neighbors` | `:add_or_remove` | Or `:replace`, if the dataset's size is public. |
 | `confidence` | 0.99 | A function that keeps its claim is accused in at most 1% of audits. |
 | `sizes` | `[1, 2, 10, 100]` | The sizes to try, of a pair's larger dataset. With `:add_or_remove`, size 1 gives your function an empty dataset. |
-| `search_runs` | 2,000,000 | The most calls to spend on choosing a pair and a range. The search keeps up to about 32 bytes for each. |
+| `search_runs` | 2,000,000 | The most calls to spend on choosing a pair and a range. |
 | `confirming_runs` | 250,000 | The fresh calls on each of the two chosen datasets. |
+| `memory_limit` | 8,000,000,000 | An audit is refused if it might need more bytes than this. It counts 700 for each record of each size, and 32 for each search run. |
 
 A `Report` has the `verdict` (`:violation` or `:no_violation_found`), `lower_bound`, `confidence`, `claimed`, `pair` (`first` and `second`), `event` (`:range(low, high)` or `:not_a_number`) and `counts` (`runs`, `first_hits` and `second_hits`). Its `detection_limit` is the highest bound that so many runs could give, about 10.8 by default. If your claim is at least that, the audit can't refute it, and the report's text says so.
 

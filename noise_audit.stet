@@ -36,7 +36,13 @@ pub data Options {
   search_runs: Int = 2_000_000,
   // The calls on each of the chosen pair's two datasets that the bound comes from.
   confirming_runs: Int = 250_000,
+  // An audit is refused if its datasets and its search might need more bytes than this.
+  memory_limit: Int = 8_000_000_000,
 }
+
+// About the most memory that an audit keeps. Each size has dozens of datasets.
+const bytes_per_record = 700
+const bytes_per_search_run = 32
 
 pub type SettingError =
   | epsilon
@@ -48,6 +54,8 @@ pub type SettingError =
   | nothing_to_replace
   // This holds the fewest that would do.
   | too_few_search_runs(Int)
+  // This holds the bytes that the audit might need.
+  | too_much_memory(i128)
 
 pub SettingError is Shown {
   fn text(self) -> Text {
@@ -60,6 +68,9 @@ pub SettingError is Shown {
       :confirming_runs => "confirming_runs has to be at least 1"
       :nothing_to_replace => "a record can't be replaced, since the limits allow only one value"
       :too_few_search_runs(fewest) => "search_runs has to be at least {fewest} for these datasets"
+      :too_much_memory(bytes) => {
+        "these sizes and search_runs might need {bytes} bytes, which is more than memory_limit"
+      }
     }
   }
 }
@@ -169,6 +180,7 @@ spec fn are_usable(claimed: Privacy, limits: Limits, options: Options) -> Bool {
     and options.sizes.size > 0
     and (every size in options.sizes { size > 0 })
     and options.confirming_runs > 0
+    and most_bytes(options) <= options.memory_limit
     and options.search_runs >= search.fewest_runs(
       datasets.neighboring_pairs(options.neighbors, limits, options.sizes).size
     )
@@ -182,4 +194,13 @@ fn check_settings(claimed: Privacy, limits: Limits, options: Options) fails Sett
   if not (0.0 < options.confidence < 1.0) { fail :confidence }
   if options.sizes.is_empty() or not options.sizes.all(size => size >= 1) { fail :sizes }
   if options.confirming_runs < 1 { fail :confirming_runs }
+
+  bytes = most_bytes(options)
+  if bytes > options.memory_limit { fail :too_much_memory(bytes) }
+}
+
+// A negative search_runs is only refused later, so it mustn't make up for the datasets.
+fn most_bytes(options: Options) -> i128 {
+  records = options.sizes.sum(size => i128(size))
+  bytes_per_record * records + bytes_per_search_run * i128(max(options.search_runs, 0))
 }

@@ -37,6 +37,7 @@ test "the defaults are those that README.md promises" {
     sizes: [1, 2, 10, 100],
     search_runs: 2_000_000,
     confirming_runs: 250_000,
+    memory_limit: 8_000_000_000,
   }
 
   expect Privacy { epsilon: 1.0 }.delta == 0.0
@@ -285,6 +286,15 @@ test "any setting that no memory could hold is refused" (huge: Huge, search_runs
   expect audit_unrun(claimed, unit, options) fails SettingError
 }
 
+test "the memory that a refusal names is enough, and a byte less isn't" {
+  needed = 700 * (1 + 4) + 32 * 30_000
+  expect audit_unrun(claimed, unit, Options { ..quick, memory_limit: needed }) fails Broken {}
+  expect audit_unrun(claimed, unit, Options {
+    ..quick,
+    memory_limit: needed - 1,
+  }) fails SettingError.too_much_memory(needed)
+}
+
 test "a refusal says which setting is wrong, and what would do" {
   (problem, words) = each(
     (SettingError.epsilon, "epsilon has to be finite, and at least 0"),
@@ -295,6 +305,7 @@ test "a refusal says which setting is wrong, and what would do" {
     (SettingError.confirming_runs, "confirming_runs has to be at least 1"),
     (SettingError.nothing_to_replace, "a record can't be replaced"),
     (SettingError.too_few_search_runs(6), "search_runs has to be at least 6 "),
+    (SettingError.too_much_memory(7), "these sizes and search_runs might need 7 bytes"),
   )
 
   expect "{problem}".starts_with(words)
