@@ -52,5 +52,16 @@ pub fn audit_any_function(
 ) -> Report {
   claim before Audited.call(records, _) { datasets.is_within(records, limits) }
 
+  // `audit`'s claims don't say which function it hands to the runs. It could be a wrapper that
+  // makes calls of its own, or changes a dataset, so these rule that out.
+  claim Audited.call.calls.size == runs.run.calls.size
+  claim before Audited.call(records, _) {
+    any datasets.neighboring_pairs(_, _, _) returned pairs {
+      any pair in pairs {
+        identical(records, pair.first) or identical(records, pair.second)
+      }
+    }
+  }
+
   noise_audit.audit(any_function, claimed, limits, edit rng, options)
 }
