@@ -27,10 +27,10 @@ fn main() -> u8 {
 Violation: the confidence bound exceeds the claim.
 Claimed:        epsilon = 1, delta = 0
 Lower bound:    epsilon >= 1.971, with confidence 0.99
-Event:          output >= 498.7648871029678
-First dataset:  [0 (5 times), 100 (5 times)]
+Event:          output >= 898.7648871029678
+First dataset:  [0, 100 (9 times)]
                 127,974 of 250,000 fresh runs gave the event
-Second dataset: [0 (5 times), 100 (4 times)]
+Second dataset: [0, 100 (8 times)]
                 17,402 of 250,000 fresh runs gave the event
 ```
 That takes about a fifth of a second in an optimized build. demo/main.stet audits a faulty function and its repair. Build it with `stet build demo/main.stet -o tmp/demo`.
@@ -60,12 +60,13 @@ The bound is `ln((p - delta) / q)`, or 0 if that's less. Here p is a lower limit
 - **The calls have to be independent.** A function that caches answers or uses up a budget needs a new instance for each call.
 - **The confidence is for one audit.** Trying seeds until one gives a violation will accuse a sound function in the end. To make 20 audits with a 1% risk in all, give each a confidence of 0.9995.
 - **It can miss leaks:** those too rare for the runs, those that need a dataset that it doesn't make up, and those that no single range shows, such as a pattern in a float's last bits.
-- **The bound can be well short of the truth,** so a small excess can go unseen. For a vote whose true epsilon is 1, it's typically 0.8, where a range chosen by hand gives 0.9.
+- **The bound can be well short of the truth,** so a small excess can go unseen. For a vote whose true epsilon is 1, it's typically 0.8, where a range chosen by hand gives 0.9. So a vote that claims 1 and leaks 1.2 was caught in 6 audits of 20, and in all 20 with ten times the `search_runs`.
 
 ## What's proved, and what's tested
 Proved, for any settings and any function, including one that fails or keeps state:
 - Every pair that's searched or reported differs by exactly one record under the definition that you chose. Your function never gets a record outside your limits.
-- A run calls your function once, on the whole of its dataset, with the random stream that has the run's number, and uses its output unchanged. No two runs of an audit have the same number.
+- Your function is called as many times as there are runs, and always on the whole of one of those pairs' datasets.
+- A run makes one call, on its own dataset, with the random stream that has the run's number, and uses the output unchanged. No two runs of an audit have the same number.
 - The streams' seed is the next number from your generator, which moves on by just that one. A refused audit leaves it alone.
 - The search is given your sizes, your delta, your confidence and your number of confirming runs, and a finished audit has kept to `search_runs`. The search ends before confirming starts, and only the pair and the event that it chose are confirmed, once.
 - The report's counts are of those confirming runs alone, on its own datasets and event. Its bound comes from those counts, and its detection limit from a perfect split of as many runs, both with your delta and confidence.
@@ -73,14 +74,15 @@ Proved, for any settings and any function, including one that fails or keeps sta
 - Bad settings are refused before any run. Good ones fail only if your function does.
 
 Where those proofs stop:
-- They don't rule out a panic, or running out of time or memory, as a huge size would. Indexes and arithmetic that the compiler didn't prove safe are checked at run time.
+- They don't rule out a panic, or running out of time or memory. Indexes and arithmetic that the compiler didn't prove safe are checked at run time.
 - They say what the bound is computed from, but not that its arithmetic is right, nor that the search picks well.
-- They take the fewest `search_runs` that count as a good setting from the search itself.
+- In saying which settings are good, they take the fewest `search_runs` and the memory that's needed from the code itself. That estimate of memory was only measured by hand.
 - They assume Stet's `random` package. That its streams act as independent ones is neither proved nor tested here, beyond the checks below.
 
 Only tested:
-- **That the bound has the confidence that it states.** It's compared with 60-digit values, for counts up to the largest Int. Its error rate is added up over every outcome of 30 runs for a grid of chances. False alarms are counted over 4,000 distinct audits, where at most 2.9% were seen and 20% is allowed.
+- **That the bound has the confidence that it states.** It's compared with 60-digit values, for counts up to the largest Int. Its error rate is added up over every outcome of 30 runs for a grid of chances. False alarms are counted over 4,000 distinct audits, where at most 3.5% were seen and 20% is allowed.
 - **That the bound is finite, never negative, and 0 unless the first dataset had more hits.** Generated counts try this, but can run out of steps once hits and misses are both in the millions. Those are the runs that `stet test --thorough` says ended early. test/large_counts.stet tries a fixed set of such counts instead.
-- **That your function is called only through runs, and that no two calls get the same random numbers.** test/full_size.stet watches all of a default audit's calls.
-- **That the search finds leaks,** on the 15 mechanisms that it was tuned on and 13 that it wasn't. Nine of the 13 get 90% of the bound that a range chosen by hand would. The other four have targets of 70% to 85%, and test/held_out_mechanisms.stet says why. The scripts try three seeds, and slow/many_seeds.sh tries 100. In those 2,800 audits, no bound was above the truth, and three were under their target.
+- **That nothing between a run and your function changes a stream or an output, and that no two calls get the same random numbers.** test/full_size.stet watches all of a default audit's calls.
+- **That the search finds leaks,** on the 15 mechanisms that it was tuned on and 13 that it wasn't. Nine of the 13 get 90% of the bound that a range chosen by hand would. The other four have targets of 70% to 85%, and test/held_out_mechanisms.stet says why. The scripts try three seeds, and slow/many_seeds.sh tries 100. In those 2,800 audits, no bound was above the truth, and three were under their target. test/faint_leaks.stet tries a leak that's too faint for the search's first round.
+- **That a function with no noise gets the detection limit,** however few the search runs, and that at any confidence a rare leak doesn't hide a common one.
 - **The rest:** which datasets are made up, the defaults, which error a bad setting gets, and the report's text after its opening words, including the warning.
