@@ -82,7 +82,7 @@ Where those proofs stop:
 Only tested:
 - **That the bound has the confidence that it states.** It's compared with 60-digit values, for counts up to the largest Int. Its error rate is added up over every outcome of 30 runs for a grid of chances. False alarms are counted over 4,000 distinct audits, where at most 3.5% were seen and 20% is allowed.
 - **That the bound is finite, never negative, and 0 unless the first dataset had more hits.** Generated counts try this, but can run out of steps once hits and misses are both in the millions. Those are the runs that `stet test --thorough` says ended early. test/large_counts.stet tries a fixed set of such counts instead.
-- **That nothing between a run and your function changes a stream or an output, and that no two calls get the same random numbers.** test/full_size.stet watches all of a default audit's calls.
+- **That nothing between a run and your function swaps one of those datasets for another or changes a stream or an output, and that no two calls get the same random numbers.** test/full_size.stet watches all of a default audit's calls.
 - **That the search finds leaks,** on the 15 mechanisms that it was tuned on and 13 that it wasn't. Nine of the 13 get 90% of the bound that a range chosen by hand would. The other four have targets of 70% to 85%, and test/held_out_mechanisms.stet says why. The scripts try three seeds, and slow/many_seeds.sh tries 100. In those 2,800 audits, no bound was above the truth, and three were under their target. test/faint_leaks.stet tries a leak that's too faint for the search's first round.
-- **That a function with no noise gets the detection limit,** however few the search runs, and that at any confidence a rare leak doesn't hide a common one.
+- **That a leak with no noise gets the detection limit,** however few the search runs, and that at any confidence a rare leak doesn't hide a common one.
 - **The rest:** which datasets are made up, the defaults, which error a bad setting gets, and the report's text after its opening words, including the warning.

@@ -53,7 +53,7 @@ pub fn audit_any_function(
   claim before Audited.call(records, _) { datasets.is_within(records, limits) }
 
   // `audit`'s claims don't say which function it hands to the runs. It could be a wrapper that
-  // makes calls of its own, or changes a dataset, so these rule that out.
+  // makes calls of its own, or cuts a dataset short, so these rule that out.
   claim Audited.call.calls.size == runs.run.calls.size
   claim before Audited.call(records, _) {
     any datasets.neighboring_pairs(_, _, _) returned pairs {
