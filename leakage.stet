@@ -5,6 +5,9 @@
 
 import ./binomial
 
+// A claim that would take more runs than this to refute is too large to test.
+const most_runs_to_suggest = 1_000_000_000_000
+
 // How often an event happened on each of two datasets, in `runs` runs on each.
 pub data Counts { runs: Int, first_hits: Int, second_hits: Int }
   where runs >= 1 and 0 <= first_hits <= runs and 0 <= second_hits <= runs
@@ -32,4 +35,29 @@ pub fn detection_limit(runs: Int, delta: F64, confidence: F64) -> F64 {
   require runs >= 1, 0.0 <= delta < 1.0, 0.0 < confidence < 1.0
 
   lower_bound(Counts { runs, first_hits: runs, second_hits: 0 }, delta, confidence)
+}
+
+// Whether some function would be shown by this many runs to leak more than epsilon.
+pub fn can_refute(runs: Int, epsilon: F64, delta: F64, confidence: F64) -> Bool {
+  require runs >= 1, 0.0 <= delta < 1.0, 0.0 < confidence < 1.0
+
+  detection_limit(runs, delta, confidence) > epsilon
+}
+
+// Returns the fewest runs that can refute a claim, or none if the claim is too large to test.
+//
+// This bisects on the limit itself, since a closed formula would round differently, and could name
+// a number that's then refused. The limit never falls as the runs grow, up to the most to suggest.
+pub fn fewest_runs_to_refute(epsilon: F64, delta: F64, confidence: F64) -> Int? {
+  require 0.0 <= delta < 1.0, 0.0 < confidence < 1.0
+
+  if not can_refute(most_runs_to_suggest, epsilon, delta, confidence) { return none }
+
+  var too_few = 0, enough = most_runs_to_suggest
+  while enough - too_few > 1 {
+    middle = (too_few + enough) / 2
+    if can_refute(middle, epsilon, delta, confidence) { enough = middle } else { too_few = middle }
+  }
+
+  enough
 }

@@ -57,3 +57,40 @@ test "the bound is above the true epsilon no more often than the confidence allo
     }
   }
 }
+
+test fewest_runs_to_refute {
+  0.0, 0.0, 0.99     => 8
+  1.0, 0.0, 0.99     => 17
+  3.0, 0.0, 0.99     => 110
+  10.77, 0.0, 0.99   => 252_055
+  12.0, 0.0, 0.99    => 862_330
+  1.0, 0.5, 0.99     => 37
+  1.0, 0.0, 0.999999 => 47
+  50.0, 0.0, 0.99    => none
+  1e308, 0.0, 0.99   => none
+}
+
+test "the fewest runs are those that counting up from 1 finds" {
+  (epsilon, delta) = (each(0.0, 0.1, 1.0, 2.0), each(0.0, 0.3, 0.9))
+  confidence = each(1e-300, 0.5, 0.99)
+  var runs = 1
+  while lower_bound(Counts { runs, first_hits: runs, second_hits: 0 }, delta, confidence)
+      <= epsilon {
+    runs += 1
+  }
+
+  expect fewest_runs_to_refute(epsilon, delta, confidence) == runs
+}
+
+const trillion = 1_000_000_000_000
+
+test "a claim is too large to test just when a trillion runs couldn't refute it" {
+  highest = detection_limit(trillion, 0.0, 0.99)
+  expect fewest_runs_to_refute(highest, 0.0, 0.99) is none
+  expect fewest_runs_to_refute(highest.nextafter(0.0), 0.0, 0.99) is some(runs)
+    and trillion - trillion / 10_000 < runs <= trillion
+}
+
+test "a delta of almost 1 makes even an epsilon of 0 too large to test" {
+  expect fewest_runs_to_refute(0.0, F64(1.0).nextafter(0.0), 0.99) is none
+}
