@@ -52,7 +52,9 @@ That takes about a fifth of a second in an optimized build. demo/main.stet audit
 | `confirming_runs` | 250,000 | The fresh calls on each of the two chosen datasets. |
 | `memory_limit` | 8,000,000,000 | An audit is refused if it might need more bytes than this. It counts 700 for each record of each size, and 32 for each search run. |
 
-A `Report` has the `verdict` (`:violation` or `:no_violation_found`), `lower_bound`, `confidence`, `claimed`, `pair` (`first` and `second`), `event` (`:range(low, high)` or `:not_a_number`) and `counts` (`runs`, `first_hits` and `second_hits`). Its `detection_limit` is the highest bound that so many runs could give, about 10.8 by default. If your claim is at least that, the audit can't refute it, and the report's text says so.
+A `Report` has the `verdict` (`:violation` or `:no_violation_found`), `lower_bound`, `confidence`, `claimed`, `pair` (`first` and `second`), `event` (`:range(low, high)` or `:not_a_number`) and `counts` (`runs`, `first_hits` and `second_hits`). Its `detection_limit` is the highest bound that so many runs could give, about 10.8 by default.
+
+**An audit that no function could fail is refused.** If the detection limit would be at most your epsilon, `audit` fails with `SettingError.too_few_confirming_runs`, which holds the fewest `confirming_runs` that would be accepted, and the detection limit of those that you asked for. An epsilon of 12 takes 862,330. If it would take more than 10^12, the error is `SettingError.too_large_to_test`. To measure a leak without the runs to judge your claim, claim an epsilon of 0, and read the report's `lower_bound`.
 
 ## Reading the result
 The bound is `ln((p - delta) / q)`, or 0 if that's less. Here p is a lower limit on the event's chance on the first dataset, and q is an upper limit on its chance on the second. Both are exact (Clopper-Pearson), and each takes half of the risk.

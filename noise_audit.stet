@@ -56,6 +56,11 @@ pub type SettingError =
   | too_few_search_runs(Int)
   // This holds the bytes that the audit might need.
   | too_much_memory(i128)
+  // No function could fail the audit. This holds the fewest that would do, and the detection limit
+  // of those that were asked for.
+  | too_few_confirming_runs(Int, F64)
+  // No function could fail the audit, even with 10^12 confirming runs.
+  | too_large_to_test
 
 pub SettingError is Shown {
   fn text(self) -> Text {
@@ -71,6 +76,11 @@ pub SettingError is Shown {
       :too_much_memory(bytes) => {
         "these sizes and search_runs might need {bytes} bytes, which is more than memory_limit"
       }
+      :too_few_confirming_runs(fewest, limit) => {
+        "confirming_runs has to be at least {fewest.with_commas()} for this claim, since the runs "
+          + "that were asked for can't show an epsilon above {report.rounded_down(limit)}"
+      }
+      :too_large_to_test => "the claim is too large to test, so no function could fail this audit"
     }
   }
 }
@@ -154,6 +164,9 @@ pub fn audit<E>(
   fewest = search.fewest_runs(pairs.size)
   if options.search_runs < fewest { fail SettingError.too_few_search_runs(fewest) }
 
+  // This comes last, so that an audit with the runs that it names is accepted.
+  check_refutable(claimed, options)
+
   var runner = Runner.new(edit rng)
   goal = Goal {
     runs: options.confirming_runs,
@@ -180,6 +193,8 @@ spec fn are_usable(claimed: Privacy, limits: Limits, options: Options) -> Bool {
     and options.sizes.size > 0
     and (every size in options.sizes { size > 0 })
     and options.confirming_runs > 0
+    and leakage.detection_limit(options.confirming_runs, claimed.delta, options.confidence)
+      > claimed.epsilon
     and most_bytes(options) <= options.memory_limit
     and options.search_runs >= search.fewest_runs(
       datasets.neighboring_pairs(options.neighbors, limits, options.sizes).size
@@ -197,6 +212,16 @@ fn check_settings(claimed: Privacy, limits: Limits, options: Options) fails Sett
 
   bytes = most_bytes(options)
   if bytes > options.memory_limit { fail :too_much_memory(bytes) }
+}
+
+// Refuses an audit that no function could fail, since its verdict would look like a pass.
+fn check_refutable(claimed: Privacy, options: Options) fails SettingError {
+  Privacy { epsilon, delta } = claimed
+  (runs, confidence) = (options.confirming_runs, options.confidence)
+  if leakage.can_refute(runs, epsilon, delta, confidence) { return }
+
+  fewest = leakage.fewest_runs_to_refute(epsilon, delta, confidence) else fail :too_large_to_test
+  fail :too_few_confirming_runs(fewest, leakage.detection_limit(runs, delta, confidence))
 }
 
 // A negative search_runs is only refused later, so it mustn't make up for the datasets.

@@ -202,6 +202,14 @@ test "a function with no noise is caught with the fewest search runs" {
     is :violation
 }
 
+// Raises the confirming runs to the fewest that are accepted, if they're under that.
+fn Options.with_enough_runs(self, privacy: Privacy) -> Options {
+  fewest = leakage.fewest_runs_to_refute(privacy.epsilon, privacy.delta, @confidence)
+    else panic("the tests' claims are small")
+
+  Options { ..self, confirming_runs: max(@confirming_runs, fewest) }
+}
+
 // Only the pairs of one size leak, and they give everything away.
 test "a function with no noise gets the detection limit, whatever the settings" (
   spare_runs: u8,
@@ -220,9 +228,15 @@ test "a function with no noise gets the detection limit, whatever the settings" 
   options.search_runs = search.fewest_runs(pairs.size) + spare_runs
 
   var rng = random.new(1)
-  found = audit((records, edit _) => {
-    if records.size == leaky_size { records.sum() } else { 0.0 }
-  }, privacy, unit, edit rng, options)
+  found = audit(
+    (records, edit _) => {
+      if records.size == leaky_size { records.sum() } else { 0.0 }
+    },
+    privacy,
+    unit,
+    edit rng,
+    options.with_enough_runs(privacy),
+  )
 
   expect found.lower_bound == found.detection_limit
 }
@@ -306,13 +320,15 @@ test "a refusal says which setting is wrong, and what would do" {
     (SettingError.nothing_to_replace, "a record can't be replaced"),
     (SettingError.too_few_search_runs(6), "search_runs has to be at least 6 "),
     (SettingError.too_much_memory(7), "these sizes and search_runs might need 7 bytes"),
+    (SettingError.too_few_confirming_runs(17, 0.0), "confirming_runs has to be at least 17 "),
+    (SettingError.too_large_to_test, "the claim is too large to test"),
   )
 
   expect "{problem}".starts_with(words)
 }
 
 test "the fewest search runs that a refusal asks for are enough, and one fewer isn't" {
-  options = Options { neighbors: each(Neighbors.all), search_runs: 0, confirming_runs: 1 }
+  options = Options { neighbors: each(Neighbors.all), search_runs: 0, confirming_runs: 17 }
   var fewest = 0
   _ = audit_unrun(claimed, unit, options) catch SettingError(problem) {
     if problem is :too_few_search_runs(needed) { fewest = needed }
@@ -339,18 +355,140 @@ test "any outputs at all give a report, at the extremes of the settings" (output
     confirming_runs: each(1, 100),
   }
 
+  privacy = Privacy { epsilon: 0.0 }
   cycle = outputs + [F64.nan()]
   found = audit(
     (_, edit _) => {
       calls += 1
       cycle[calls % cycle.size]
     },
-    Privacy { epsilon: 0.0 },
+    privacy,
     unit,
     edit rng,
-    options,
+    options.with_enough_runs(privacy),
   )
 
   expect 0.0 <= found.lower_bound <= found.detection_limit
   expect "{found}".contains("not proof") == (found.lower_bound == 0.0)
+}
+
+fn audit_exact_sum(privacy: Privacy, options: Options) -> Report {
+  var rng = random.new(1)
+  audit((records, edit _) => records.sum(), privacy, unit, edit rng, options)
+}
+
+// Returns none if the settings are accepted.
+fn refusal(privacy: Privacy, options: Options) -> SettingError? {
+  _ = audit_unrun(privacy, unit, options) catch e {
+    return match e {
+      SettingError(problem) => problem
+      Broken(_) => none
+    }
+  }
+
+  panic("the function always fails")
+}
+
+test "an audit that no function could fail is refused, with no call and no random number" {
+  var rng = random.new(1), expected = random.new(1), calls = 0
+  options = each(Options {}, Options { confirming_runs: 862_329 })
+  expect audit(
+    (records, edit _) => {
+      calls += 1
+      records.sum()
+    },
+    Privacy { epsilon: 12.0 },
+    unit,
+    edit rng,
+    options,
+  ) fails SettingError.too_few_confirming_runs(862_330, _)
+
+  expect calls == 0 and rng.next() == expected.next()
+}
+
+test "that refusal gives the runs that would do, and rounds the detection limit down" {
+  (confirming_runs, limit) = each((250_000, "10.761"), (862_329, "11.999"), (1, "0"))
+  problem = refusal(Privacy { epsilon: 12.0 }, Options { confirming_runs }) else panic("refused")
+  expect "{problem}"
+    == "confirming_runs has to be at least 862,330 for this claim, since the runs that were asked "
+      + "for can't show an epsilon above {limit}"
+}
+
+test "the runs that a refusal names catch the exact sum, and one fewer are refused" {
+  (epsilon, delta, confidence, asked, fewest) = each(
+    (0.0, 0.0, 0.99, 1, 8),
+    (1.0, 0.0, 0.99, 1, 17),
+    (3.0, 0.0, 0.99, 1, 110),
+    (1.0, 0.5, 0.99, 17, 37),
+    (1.0, 0.0, 0.999999, 17, 47),
+    (10.77, 0.0, 0.99, 250_000, 252_055),
+    (12.0, 0.0, 0.99, 250_000, 862_330),
+  )
+
+  privacy = Privacy { epsilon, delta }
+  for confirming_runs in [asked, fewest - 1] {
+    expect audit_exact_sum(privacy, Options {
+      confidence,
+      confirming_runs,
+    }) fails SettingError.too_few_confirming_runs(fewest, _)
+  }
+
+  expect audit_exact_sum(privacy, Options { confidence, confirming_runs: fewest }).verdict
+    is :violation
+}
+
+test "a claim just under the detection limit is judged, and one that equals it is refused" {
+  found = audit_exact_sum(Privacy { epsilon: 10.76 }, Options {})
+  expect found.verdict is :violation
+
+  limit = found.detection_limit
+  expect refusal(Privacy { epsilon: limit }, Options {}) == :too_few_confirming_runs(250_001, limit)
+  expect refusal(Privacy { epsilon: limit.nextafter(0.0) }, Options {}) is none
+}
+
+test "a claim that's too large to test is refused with no number" {
+  options = Options { confirming_runs: each(1, 250_000, Int.max_value()) }
+  problem = refusal(Privacy { epsilon: each(50.0, 1e308) }, options) else panic("refused")
+  expect problem is :too_large_to_test
+  expect not "{problem}".bytes.any(byte => byte.is_digit())
+}
+
+test "a caller may ask for more runs than a refusal would name" {
+  privacy = Privacy { epsilon: 27.0 }
+  expect refusal(privacy, Options { confirming_runs: 1_000_000_000_000 }) == :too_large_to_test
+  expect refusal(privacy, Options { confirming_runs: 10_000_000_000_000 }) is none
+}
+
+test "a setting that's bad in another way keeps its own error" {
+  privacy = Privacy { epsilon: each(12.0, 50.0) }
+  expect refusal(privacy, Options { sizes: [] }) == :sizes
+  expect refusal(privacy, Options { confirming_runs: 0 }) == :confirming_runs
+  expect refusal(privacy, Options { search_runs: 1 }) is some(:too_few_search_runs(_))
+  expect refusal(privacy, Options { memory_limit: 0 }) is some(:too_much_memory(_))
+  expect audit_unrun(
+    privacy,
+    Limits { low: 1.0, high: 1.0 },
+    Options { neighbors: :replace },
+  ) fails SettingError.nothing_to_replace
+}
+
+type Tenths = Int where 0 <= it <= 40
+
+// This looks only at what audits do, and not at the detection limit.
+test "whenever there's a report, some function fails the audit" (tenths: Tenths, more_runs: u8) {
+  privacy = Privacy { epsilon: F64(tenths) / 10.0, delta: each(0.0, 0.5) }
+  var options = Options {
+    confidence: each(0.5, 0.99),
+    sizes: [1],
+    search_runs: 6,
+    confirming_runs: 1 + Int(more_runs),
+  }
+
+  if refusal(privacy, options) is some(:too_few_confirming_runs(fewest, _)) {
+    expect fewest > options.confirming_runs
+    expect refusal(privacy, Options { ..options, confirming_runs: fewest - 1 }) is not none
+    options.confirming_runs = fewest
+  }
+
+  expect audit_exact_sum(privacy, options).verdict is :violation
 }

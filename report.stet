@@ -88,15 +88,19 @@ fn Report.evidence(self) -> Text {
   text
 }
 
-// Rounds a bound down, so that the text doesn't overstate it. A bound that only just exceeds the
-// claim keeps all its digits, or it would seem not to.
+// A bound that only just exceeds the claim keeps all its digits, or it would seem not to.
 fn bound_text(bound: F64, claimed: Privacy) -> Text {
+  rounded = rounded_down(bound)
+  if rounded <= claimed.epsilon < bound { "{bound}" } else { "{rounded}" }
+}
+
+// Rounds a bound down to three places, so that a text doesn't overstate it.
+pub fn rounded_down(bound: F64) -> F64 {
   var thousandths = (bound * 1000.0).floor()
 
   // The product may itself have been rounded up.
   if thousandths / 1000.0 > bound { thousandths -= 1.0 }
-  rounded = thousandths / 1000.0
-  if rounded <= claimed.epsilon < bound { "{bound}" } else { "{rounded}" }
+  thousandths / 1000.0
 }
 
 // Writes the records in order, with a repeated one as in "0 (9 times)".
