@@ -87,4 +87,4 @@ Only tested:
 - **That nothing between a run and your function swaps one of those datasets for another or changes a stream or an output, and that no two calls get the same random numbers.** test/full_size.stet watches all of a default audit's calls.
 - **That the search finds leaks,** on the 15 mechanisms that it was tuned on and 13 that it wasn't. Nine of the 13 get 90% of the bound that a range chosen by hand would. The other four have targets of 70% to 85%, and test/held_out_mechanisms.stet says why. The scripts try three seeds, and slow/many_seeds.sh tries 100. In those 2,800 audits, no bound was above the truth, and three were under their target. test/faint_leaks.stet tries a leak that's too faint for the search's first round.
 - **That a leak with no noise gets the detection limit,** however few the search runs, and that at any confidence a rare leak doesn't hide a common one.
-- **The rest:** which datasets are made up, the defaults, which error a bad setting gets, and the report's text after its opening words, including the warning.
+- **The rest:** which datasets are made up, the defaults, which error a bad setting gets, and the report's text after its opening words.

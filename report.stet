@@ -70,7 +70,7 @@ pub Report is Shown {
 
 fn Report.evidence(self) -> Text {
   runs = @counts.runs.with_commas()
-  var text = """
+  """
     Claimed:        epsilon = {@claimed.epsilon}, delta = {@claimed.delta}
     Lower bound:    epsilon >= {bound_text(@lower_bound, @claimed)}, with confidence {@confidence}
     Event:          {@event}
@@ -79,13 +79,6 @@ fn Report.evidence(self) -> Text {
     Second dataset: {dataset_text(@pair.second)}
                     {@counts.second_hits.with_commas()} of {runs} fresh runs gave the event
     """
-
-  if @detection_limit <= @claimed.epsilon {
-    text.add("\nWarning: no function could have failed this audit, since {runs} runs can't show ")
-    text.add("an epsilon above {bound_text(@detection_limit, @claimed)}.")
-  }
-
-  text
 }
 
 // A bound that only just exceeds the claim keeps all its digits, or it would seem not to.

@@ -21,7 +21,6 @@ test "an observed ratio above the claim isn't enough for a violation" {
   report = report_of(Privacy { epsilon: 1.0 }, 300, 100)
   expect report.verdict is :no_violation_found
   expect "{report}".starts_with("No violation found. This is not proof that the claim holds.\n")
-  expect not "{report}".contains("Warning")
 }
 
 test "a bound that equals the claim is no violation, and one just above it shows its digits" {
@@ -33,37 +32,29 @@ test "a bound that equals the claim is no violation, and one just above it shows
   expect "{report}".contains("epsilon >= {bound},")
 }
 
-test "a claim that the runs could never refute gets a warning" {
-  report = report_of(Privacy { epsilon: 6.0 }, 1000, 0)
-  expect report.verdict is :no_violation_found
-  expect "{report}".ends_with("since 1,000 runs can't show an epsilon above 5.6.")
-}
-
 // No two of these numbers are alike, so none can be printed in place of another. The bounds were
 // worked out separately, and the detection limit would be 4.89 with a delta of 0.
 test "a report with no violation shows each of its own numbers" {
   pair = Pair { first: [-1.5, 7.0, 7.0, 7.0, -1.5], second: [7.0, 7.0, 7.0, -1.5] }
   counts = Counts { runs: 400, first_hits: 390, second_hits: 12 }
-  report = judge(Privacy { epsilon: 4.75, delta: 0.25 }, 0.9, pair, :range(-8.0, 6.5), counts)
+  report = judge(Privacy { epsilon: 4.6, delta: 0.25 }, 0.9, pair, :range(-8.0, 6.5), counts)
   expect "{report}" == """
     No violation found. This is not proof that the claim holds.
-    Claimed:        epsilon = 4.75, delta = 0.25
+    Claimed:        epsilon = 4.6, delta = 0.25
     Lower bound:    epsilon >= 2.687, with confidence 0.9
     Event:          -8 <= output <= 6.5
     First dataset:  [-1.5, 7 (3 times), -1.5]
                     390 of 400 fresh runs gave the event
     Second dataset: [7 (3 times), -1.5]
                     12 of 400 fresh runs gave the event
-    Warning: no function could have failed this audit, since 400 runs can't show an epsilon above 4.6.
     """
+
+  expect rounded_down(report.detection_limit) == 4.6
 }
 
-test "there's a warning exactly when even a perfect split would be no violation" {
-  delta = each(0.0, 1e-5, 0.5, 0.999)
-  highest = report_of(Privacy { epsilon: 0.0, delta }, 1000, 0).lower_bound
-  claimed = Privacy { epsilon: each(0.0, highest.nextafter(0.0), highest, highest + 0.1), delta }
-  could_fail = report_of(claimed, 1000, 0).verdict is :violation
-  expect "{report_of(claimed, 300, 100)}".contains("Warning") == not could_fail
+test "the detection limit is the bound of a perfect split, whatever the counts" {
+  claimed = Privacy { epsilon: 0.0, delta: each(0.0, 1e-5, 0.5, 0.999) }
+  expect report_of(claimed, 300, 100).detection_limit == report_of(claimed, 1000, 0).lower_bound
 }
 
 // Multiplying by 1,000 can round a bound such as 0.11699999999999999 up to a whole number.
