@@ -50,6 +50,12 @@ pub fn can_refute(runs: Int, epsilon: F64, delta: F64, confidence: F64) -> Bool 
 // a number that's then refused. The limit never falls as the runs grow, up to the most to suggest.
 pub fn fewest_runs_to_refute(epsilon: F64, delta: F64, confidence: F64) -> Int? {
   require 0.0 <= delta < 1.0, 0.0 < confidence < 1.0
+  claim (result is none) == not can_refute(most_runs_to_suggest, epsilon, delta, confidence)
+  claim if result is some(fewest) {
+    1 <= fewest <= most_runs_to_suggest
+      and can_refute(fewest, epsilon, delta, confidence)
+      and (fewest == 1 or not can_refute(fewest - 1, epsilon, delta, confidence))
+  }
 
   if not can_refute(most_runs_to_suggest, epsilon, delta, confidence) { return none }
 

@@ -104,6 +104,21 @@ pub fn audit<E>(
     fails and runs.run never called
   }
 
+  // Whenever there's a report, a perfect split of its runs would have been a violation.
+  claim if succeeds { result.detection_limit > claimed.epsilon }
+
+  // The confirming runs that a refusal names are accepted, and one fewer isn't.
+  claim if fails SettingError.too_few_confirming_runs(fewest, limit) {
+    are_usable(claimed, limits, Options { ..options, confirming_runs: fewest })
+      and not are_usable(claimed, limits, Options { ..options, confirming_runs: fewest - 1 })
+      and fewest <= 1_000_000_000_000
+      and identical(limit, perfect_bound(claimed, options))
+  }
+
+  claim if fails SettingError.too_large_to_test {
+    not are_usable(claimed, limits, Options { ..options, confirming_runs: 1_000_000_000_000 })
+  }
+
   // The function only sees datasets from pairs that differ by one record and keep to the limits.
   claim before search.best_candidate(_, tried, _, _, _) {
     every pair in tried { pair.is_fair(options.neighbors, limits) }
@@ -193,12 +208,20 @@ spec fn are_usable(claimed: Privacy, limits: Limits, options: Options) -> Bool {
     and options.sizes.size > 0
     and (every size in options.sizes { size > 0 })
     and options.confirming_runs > 0
-    and leakage.detection_limit(options.confirming_runs, claimed.delta, options.confidence)
-      > claimed.epsilon
+    and perfect_bound(claimed, options) > claimed.epsilon
     and most_bytes(options) <= options.memory_limit
     and options.search_runs >= search.fewest_runs(
       datasets.neighboring_pairs(options.neighbors, limits, options.sizes).size
     )
+}
+
+// The bound of a function that gives the event in every run on one dataset, and none on the other.
+spec fn perfect_bound(claimed: Privacy, options: Options) -> F64 {
+  require options.confirming_runs > 0, 0.0 <= claimed.delta < 1.0, 0.0 < options.confidence < 1.0
+
+  runs = options.confirming_runs
+  counts = Counts { runs, first_hits: runs, second_hits: 0 }
+  leakage.lower_bound(counts, claimed.delta, options.confidence)
 }
 
 // Each test is written so that NaN fails it.
