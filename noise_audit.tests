@@ -98,6 +98,74 @@ test "the counts are of the last runs, whose random numbers no other run had" {
   expect found.counts.second_hits == on_second.count(entry => found.event.has(entry.1))
 }
 
+test "a leak through an infinite output is found and counted" {
+  giveaway = each(F64.infinity(), -F64.infinity())
+  var rng = random.new(1)
+  found = audit((records, edit noise) => {
+    if records.size % 2 == 1 and noise.chance(0.02) { giveaway } else { noise.float() }
+  }, claimed, unit, edit rng)
+
+  expect found.verdict is :violation and found.lower_bound > 5.0
+  expect found.event.has(giveaway) and 4_700 < found.counts.first_hits < 5_300
+}
+
+// The function gives one output on the empty dataset, and another on the rest. If either were
+// changed on its way to the search or to the counts, the event wouldn't split them perfectly.
+fn tells_apart(on_empty: F64, on_others: F64) -> Bool {
+  output_on = [on_empty, on_others]
+  var rng = random.new(1)
+  options = Options { sizes: [1], search_runs: 6, confirming_runs: 20 }
+  found = audit((records, edit _) => output_on[records.size], claimed, unit, edit rng, options)
+
+  found.counts == Counts { runs: 20, first_hits: 20, second_hits: 0 }
+    and found.event.has(output_on[found.pair.first.size])
+    and not found.event.has(output_on[found.pair.second.size])
+}
+
+test "any two extreme outputs are told apart" {
+  magnitudes = [F64(0.0).nextafter(1.0), 1.0, F64.max_value(), F64.infinity()]
+  outputs = magnitudes.flat_map(magnitude => [magnitude, -magnitude]) + [0.0, F64.nan()]
+  for at, output in outputs {
+    expect outputs[..at].all(other => tells_apart(output, other) and tells_apart(other, output))
+  }
+}
+
+test "any output is told apart from the next one, and from NaN" (output: F64) {
+  if output.is_nan() { return }
+  next = output.nextafter(if output > 0.0 { 0.0 } else { 1.0 })
+  expect tells_apart(output, next) and tells_apart(output, F64.nan())
+}
+
+test "at any size, each call gets its own stream and the dataset that it's counted for" {
+  options = Options {
+    neighbors: each(Neighbors.all),
+    sizes: [each(1, 100, 101, 1_025)],
+    search_runs: 500,
+    confirming_runs: 20,
+  }
+
+  var rng = random.new(1), given = List<List<F64>>(), draws = Set<u64>()
+  found = audit((records, edit noise) => {
+    given.push(records)
+    draws.add(noise.next())
+    records.sum()
+  }, claimed, unit, edit rng, options)
+
+  expect draws.size == given.size
+
+  // The search's first round gives each dataset of each pair the same number of runs, in order.
+  pairs = datasets.neighboring_pairs(options.neighbors, unit, options.sizes)
+  runs = options.search_runs / search.fewest_runs(pairs.size)
+  first_round = pairs.flat_map(pair => each_dataset(pair, runs))
+  expect given[..first_round.size] == first_round
+  expect given.last_items(40) == each_dataset(found.pair, 20)
+  expect found.lower_bound == found.detection_limit
+}
+
+fn each_dataset(pair: Pair, times: Size) -> List<List<F64>> {
+  List.filled(times, pair.first) + List.filled(times, pair.second)
+}
+
 test "a leak that only the search saw counts for nothing" {
   var rng = random.new(1), calls = 0
   found = audit((records, edit _) => {
