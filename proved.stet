@@ -6,6 +6,7 @@
 
 import random { Rng }
 import ./datasets
+import ./events { Event }
 import ./noise_audit { Limits, Options, Privacy, Report }
 import ./runs
 
@@ -63,5 +64,19 @@ pub fn audit_any_function(
     }
   }
 
+  // Nor can a wrapper swap a dataset, or change a stream or an output. These are the two places
+  // where an output is used: in a sample for the search, and in a count of the event.
+  claim before runs.add_output(_, output) { is_from_latest_run(output) }
+  claim before Event.has(_, output) { is_from_latest_run(output) }
+
   noise_audit.audit(any_function, claimed, limits, edit rng, options)
+}
+
+// Whether the function has just given this output, for the latest run's own dataset and stream.
+spec fn is_from_latest_run(output: F64) -> Bool {
+  last runs.run(_, dataset, seed, number) returned _
+    and last Audited.call(records, stream) returned some(answer)
+    and identical(records, dataset)
+    and identical(stream, random.stream(seed, number))
+    and identical(output, answer.output)
 }

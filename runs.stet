@@ -41,9 +41,12 @@ pub fn Runner.sample<E>(
   }
 
   var outputs = List<F64>()
-  for _ in 0..runs { outputs.push(@run_next(noisy, dataset)) }
+  for _ in 0..runs { add_output(edit outputs, @run_next(noisy, dataset)) }
   outputs
 }
+
+// This is a function so that proved.stet can name its calls, as it can't those of `push`.
+fn add_output(edit outputs: List<F64>, output: F64) { outputs.push(output) }
 
 // Counts how often the event happens in new runs on each dataset.
 pub fn Runner.count<E>(
