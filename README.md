@@ -68,12 +68,14 @@ The bound is `ln((p - delta) / q)`, or 0 if that's less. Here p is a lower limit
 Proved, for any settings and any function, including one that fails or keeps state:
 - Every pair that's searched or reported differs by exactly one record under the definition that you chose. Your function never gets a record outside your limits.
 - Your function is called as many times as there are runs, and always on the whole of one of those pairs' datasets.
-- A run makes one call, on its own dataset, with the random stream that has the run's number, and uses the output unchanged. No two runs of an audit have the same number.
+- A run makes one call, on its own dataset, with the random stream that has the run's number. No two runs of an audit have the same number.
+- Each output that goes into one of the search's samples, or is counted, is the one that your function just gave for that run's own dataset and stream, whatever the dataset's size or the output.
 - The streams' seed is the next number from your generator, which moves on by just that one. A refused audit leaves it alone.
 - The search is given your sizes, your delta, your confidence and your number of confirming runs, and a finished audit has kept to `search_runs`. The search ends before confirming starts, and only the pair and the event that it chose are confirmed, once.
 - The report's counts are of those confirming runs alone, on its own datasets and event. Its bound comes from those counts, and its detection limit from a perfect split of as many runs, both with your delta and confidence.
 - The verdict is a violation exactly when the bound exceeds your epsilon, and the report's text then begins "Violation:". Otherwise it begins "No violation found. This is not proof that the claim holds."
 - Bad settings are refused before any run. Good ones fail only if your function does.
+- A report's detection limit is always above your epsilon. The confirming runs that a refusal names are accepted with your other settings, and one fewer isn't. A claim is only called too large to test if 10^12 runs would be refused too.
 
 Where those proofs stop:
 - They don't rule out a panic, or running out of time or memory. Indexes and arithmetic that the compiler didn't prove safe are checked at run time.
@@ -84,7 +86,8 @@ Where those proofs stop:
 Only tested:
 - **That the bound has the confidence that it states.** It's compared with 60-digit values, for counts up to the largest Int. Its error rate is added up over every outcome of 30 runs for a grid of chances. False alarms are counted over 4,000 distinct audits, where at most 3.5% were seen and 20% is allowed.
 - **That the bound is finite, never negative, and 0 unless the first dataset had more hits.** Generated counts try this, but can run out of steps once hits and misses are both in the millions. Those are the runs that `stet test --thorough` says ended early. test/large_counts.stet tries a fixed set of such counts instead.
-- **That nothing between a run and your function swaps one of those datasets for another or changes a stream or an output, and that no two calls get the same random numbers.** test/full_size.stet watches all of a default audit's calls.
-- **That the search finds leaks,** on the 15 mechanisms that it was tuned on and 13 that it wasn't. Nine of the 13 get 90% of the bound that a range chosen by hand would. The other four have targets of 70% to 85%, and test/held_out_mechanisms.stet says why. The scripts try three seeds, and slow/many_seeds.sh tries 100. In those 2,800 audits, no bound was above the truth, and three were under their target. test/faint_leaks.stet tries a leak that's too faint for the search's first round.
-- **That a leak with no noise gets the detection limit,** however few the search runs, and that at any confidence a rare leak doesn't hide a common one.
-- **The rest:** which datasets are made up, the defaults, which error a bad setting gets, and the report's text after its opening words.
+- **That the search judges each pair by that pair's own two samples, as they were collected, and that no two calls get the same random numbers.** The tests try extreme outputs and datasets of up to 1,025 records, and test/full_size.stet watches all of a default audit's calls.
+- **That no smaller number of runs than a refusal names would do.** That's so if the detection limit never falls as the runs grow, which test/fewest_runs.stet tries up to 10^12.
+- **That the search finds leaks,** on the 15 mechanisms that it was tuned on and 13 that it wasn't. Nine of the 13 get 90% of the bound that a range chosen by hand would. The other four have targets of 70% to 85%, and test/held_out_mechanisms.stet says why. The scripts try three seeds, and slow/many_seeds.sh tries 100. In those 2,800 audits, no bound was above the truth, and three were under their target. test/faint_leaks.stet tries a leak that's too faint for the search's first round, and test/large_datasets.stet tries sums of 1,000 records.
+- **That a leak with no noise gets the detection limit,** however few the search runs, so that some function really does fail each audit that's accepted. Also that at any confidence a rare leak doesn't hide a common one.
+- **The rest:** which datasets are made up, the defaults, which error a bad setting gets, the errors' text, and the report's text after its opening words.
