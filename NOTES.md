@@ -1,10 +1,10 @@
 # Notes
 
 ## Open questions about the spec
-None.
+- With neither `values` nor `datasets`, a refusal can name a `search_runs` that's then refused for memory, if `memory_limit` is tight. Rule 10 was written about `confirming_runs`, and those errors had to stay as they were. Should that audit be refused for memory at once, as one with more pairs is?
 
 ## Rules that must always hold
-1. The two datasets that my function is tried on differ by exactly one record, under the definition that I chose.
+1. The two datasets that my function is tried on differ by exactly one record, under the definition that I chose, whatever I supply.
 2. My function never gets a record outside the value limits that I gave.
 3. A run that helped to choose the output range is never counted to confirm it.
 4. I'm told of a violation only if the confidence bound exceeds my claim.
@@ -15,15 +15,21 @@ None.
 9. If I get a report, some function could have failed that audit.
 10. The number of runs that a refusal names is accepted, and one fewer isn't.
 11. My function's runs are counted as they happened, whatever the dataset's size or the output.
+12. Every pair from a dataset of mine has that dataset on one side, exactly as I gave it.
+13. Every pair that the report counts was run, at least as often as it says.
 
 ## Other rules that a user would notice
-- Outputs are compared as numbers, so 0 and -0 are one output, and so are all NaNs. A whole-number record of 0 may be given as -0, if the low limit is negative.
-- A dataset is a list. The record that differs is tried at its start and at its end, and the other records keep their order.
-- The record that differs is the low limit, the high limit or the value halfway between.
-- The other records are all halfway, spread evenly, or split between the two limits. Up to 10 of them are split in every way. More are all low, all high, or half and half.
+- Outputs and records are compared as numbers, so 0 and -0 are the same, and all NaNs are one output. A whole-number record of 0 may be given as -0, if the low limit is negative.
+- A dataset is a list. In a made-up pair, the record that differs is tried at its start and at its end, and the other records keep their order.
+- The order of `values` makes no difference to a report.
+- A made-up pair's other records are all halfway, spread evenly, or split between the two limits. Up to 10 of them are split in every way. More are all low, all high, or half and half.
+- A pair that's both made up and from a dataset of mine counts as mine. My pairs are searched first, so they win a tie.
+- If the two datasets of a pair are both mine, its source is the earliest that has the other as a neighbor.
+- The memory check counts a pair each time that it might come up, since repeats are only found as the pairs are built. If `values` or `datasets` add pairs, it counts at least the search runs that all the pairs might need.
 - With `:replace`, limits that allow only one value are refused, since no two datasets could differ.
 - `search_runs` has to give each dataset one run in the search's first round. The error says how many that takes.
 - An audit is only refused as one that no function could fail if every other setting is good. A setting that's bad in another way gets its own error.
 - That refusal's text rounds the detection limit down to three places.
 - 10^12 only limits the number of confirming runs that a refusal names. A caller who asks for more is accepted, if those could refute the claim.
 - The report's text rounds a bound down to three places, unless that would hide that it exceeds the claim.
+- The report's text says "1 pair" and "1 run", and writes a position with no commas.
