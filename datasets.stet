@@ -1,5 +1,7 @@
 // Makes up the pairs of neighboring datasets that a function is tried on.
 
+import ./pair_set { PairSet }
+
 // The most steps between the limits that a spread of records takes. More would only make a report's
 // datasets hard to read.
 const spread_steps = 8
@@ -90,20 +92,20 @@ pub fn neighboring_pairs(neighbors: Neighbors, limits: Limits, sizes: [Int]) -> 
   claim result.is_empty() == (sizes.is_empty() or not can_differ(neighbors, limits))
   claim every pair in result { sizes.has(pair.size()) }
 
-  var pairs = List<Pair>()
+  var made = PairSet.new()
   spec has_pairs = can_differ(neighbors, limits)
   for sizes_done, size in sizes {
     for backgrounds_done, others in backgrounds(limits, size - 1) {
-      invariant (pairs.size > 0) == (has_pairs and (sizes_done > 0 or backgrounds_done > 0))
+      invariant (made.pairs.size > 0) == (has_pairs and (sizes_done > 0 or backgrounds_done > 0))
 
       // A function that cuts its input short, or weights it by order, treats the ends differently.
       for at in [0, others.size] {
-        for pair in pairs_around(others, at, neighbors, limits) { pairs.push_unique(pair) }
+        for pair in take pairs_around(others, at, neighbors, limits) { made.add(pair) }
       }
     }
   }
 
-  pairs
+  made.into_list()
 }
 
 // Returns lists of the records that both datasets of a pair share. One record moves a mean most

@@ -1,0 +1,49 @@
+// Collects pairs of datasets, and leaves out those that come up again.
+
+import ./datasets { Pair }
+
+// No two pairs have the same datasets, in either order. Records are compared as numbers.
+pub type PairSet {
+  // These are in the order that they were added.
+  pub readonly pairs: List<Pair> = [],
+  // Each pair's position, under its fingerprint. If that's taken, it's under the next free number.
+  positions: Map<u64, Size> = Map(),
+}
+
+pub fn PairSet.new() -> PairSet { PairSet {} }
+
+// Returns whether the pair was new.
+pub fn PairSet.add(edit self, take pair: Pair) -> ignorable Bool {
+  claim identical(@pairs, if result { old @pairs + [pair] } else { old @pairs })
+  claim if not result {
+    any kept in @pairs { is_same(kept, pair) }
+  }
+
+  var key = fingerprint(pair.first) +% fingerprint(pair.second)
+  while @positions.get(key) is some(at) {
+    if is_same(@pairs[at], pair) { return false }
+    key = key +% 1
+  }
+
+  @positions[key] = @pairs.size
+  @pairs.push(pair)
+  true
+}
+
+pub fn PairSet.into_list(take self) -> List<Pair> { take @pairs }
+
+fn is_same(one: Pair, other: Pair) -> Bool {
+  one == other or (one.first == other.second and one.second == other.first)
+}
+
+fn fingerprint(records: [F64]) -> u64 {
+  var hash = u64(records.size)
+  for record in records {
+    // 0 and -0 are the same record, but have different bits.
+    bits = if record == 0.0 { 0 } else { record.bits() }
+    mixed = (hash ^ bits) *% 0x9e37_79b9_7f4a_7c15
+    hash = mixed ^ (mixed >> 29)
+  }
+
+  hash
+}

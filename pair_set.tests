@@ -1,0 +1,37 @@
+test "a pair that comes up again is left out, in either order and with either zero" {
+  var set = PairSet.new()
+  expect set.add(Pair { first: [-0.0, 1.0], second: [1.0] })
+  expect not set.add(Pair { first: [0.0, 1.0], second: [1.0] })
+  expect not set.add(Pair { first: [1.0], second: [0.0, 1.0] })
+  expect set.add(Pair { first: [1.0, 0.0], second: [1.0] })
+  expect set.pairs.size == 2 and set.pairs[0].first[0].bits() == F64(-0.0).bits()
+}
+
+test "two pairs with the same fingerprint are both kept, once each" {
+  (one, other) = (Pair { first: [1.0], second: [] }, Pair { first: [2.0], second: [] })
+  var set = PairSet {
+    pairs: [one],
+    positions: Map.of_pairs([(fingerprint(other.first) +% fingerprint(other.second), 0)]),
+  }
+
+  expect set.add(other) and not set.add(other)
+  expect set.pairs == [one, other]
+}
+
+type Bits = List<Bool> where it.size <= 2
+
+test "a set agrees with a plain list" (drawn: List<(Bits, Bits)>) {
+  var set = PairSet.new(), model = List<Pair>()
+  for (first, second) in drawn {
+    pair = Pair {
+      first: first.map(bit => if bit { 1.0 } else { 0.0 }),
+      second: second.map(bit => if bit { 1.0 } else { -0.0 }),
+    }
+
+    is_new = not model.has(pair) and not model.has(pair.swapped())
+    if is_new { model.push(pair) }
+    expect set.add(pair) == is_new
+  }
+
+  expect set.into_list() == model
+}
