@@ -13,7 +13,7 @@ import ./datasets
 import ./events
 import ./leakage
 import ./ranges { Goal }
-import ./report
+import ./report { Searched }
 import ./runs { Runner }
 import ./search
 
@@ -193,7 +193,12 @@ pub fn audit<E>(
 
   // Only one candidate is confirmed. Keeping the best of several would multiply the false alarms.
   counts = runner.count(noisy, chosen.pair, chosen.event, options.confirming_runs)
-  report.judge(claimed, options.confidence, chosen.pair, chosen.event, counts)
+  searched = Searched {
+    pairs_tried: pairs.size,
+    runs_each: search.first_round_runs(pairs.size, options.search_runs),
+  }
+
+  report.judge(claimed, options.confidence, chosen.pair, chosen.event, counts, searched)
 }
 
 spec fn are_usable(claimed: Privacy, limits: Limits, options: Options) -> Bool {

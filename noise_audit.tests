@@ -158,6 +158,7 @@ test "at any size, each call gets its own stream and the dataset that it's count
   runs = options.search_runs / search.fewest_runs(pairs.size)
   first_round = pairs.flat_map(pair => each_dataset(pair, runs))
   expect given[..first_round.size] == first_round
+  expect found.pairs_tried == pairs.size and found.runs_each == runs
   expect given.last_items(40) == each_dataset(found.pair, 20)
   expect found.lower_bound == found.detection_limit
 }

@@ -22,6 +22,9 @@ pub type Report {
   pub readonly pair: Pair,
   pub readonly event: Event,
   pub readonly counts: Counts,
+  // The pairs that were searched, and the runs on each side of each in the search's first round.
+  pub readonly pairs_tried: Int,
+  pub readonly runs_each: Int,
 }
   claim (@verdict is :violation) == (@lower_bound > @claimed.epsilon)
   claim 0.0 <= @claimed.delta < 1.0 and 0.0 < @confidence < 1.0
@@ -35,6 +38,9 @@ pub type Report {
     ),
   )
 
+// What a report says of the search.
+pub data Searched { pairs_tried: Int, runs_each: Int }
+
 // Judges a claim by the counts of the confirming runs.
 pub fn judge(
   claimed: Privacy,
@@ -42,13 +48,26 @@ pub fn judge(
   take pair: Pair,
   event: Event,
   counts: Counts,
+  searched: Searched,
 ) -> Report {
   require 0.0 <= claimed.delta < 1.0, 0.0 < confidence < 1.0
 
   lower_bound = leakage.lower_bound(counts, claimed.delta, confidence)
   verdict: Verdict = if lower_bound > claimed.epsilon { :violation } else { :no_violation_found }
   detection_limit = leakage.detection_limit(counts.runs, claimed.delta, confidence)
-  Report { verdict, lower_bound, confidence, claimed, detection_limit, pair, event, counts }
+  Searched { pairs_tried, runs_each } = searched
+  Report {
+    verdict,
+    lower_bound,
+    confidence,
+    claimed,
+    detection_limit,
+    pair,
+    event,
+    counts,
+    pairs_tried,
+    runs_each,
+  }
 }
 
 pub Report is Shown {
@@ -70,6 +89,7 @@ pub Report is Shown {
 
 fn Report.evidence(self) -> Text {
   runs = @counts.runs.with_commas()
+  (pairs, runs_each) = (@pairs_tried.with_noun("pair"), @runs_each.with_noun("run"))
   """
     Claimed:        epsilon = {@claimed.epsilon}, delta = {@claimed.delta}
     Lower bound:    epsilon >= {bound_text(@lower_bound, @claimed)}, with confidence {@confidence}
@@ -78,6 +98,7 @@ fn Report.evidence(self) -> Text {
                     {@counts.first_hits.with_commas()} of {runs} fresh runs gave the event
     Second dataset: {dataset_text(@pair.second)}
                     {@counts.second_hits.with_commas()} of {runs} fresh runs gave the event
+    Tried:          {pairs}, with at least {runs_each} on each dataset
     """
 }
 

@@ -1,7 +1,9 @@
+const searched = Searched { pairs_tried: 4_334, runs_each: 2_083 }
+
 fn report_of(claimed: Privacy, first_hits: Int, second_hits: Int) -> Report {
   pair = Pair { first: [0.0, 0.0, 2.5], second: [0.0, 0.0] }
   counts = Counts { runs: 1000, first_hits, second_hits }
-  judge(claimed, 0.95, pair, :range(2.0, F64.infinity()), counts)
+  judge(claimed, 0.95, pair, :range(2.0, F64.infinity()), counts, searched)
 }
 
 test "a violation is reported with its evidence" {
@@ -14,6 +16,7 @@ test "a violation is reported with its evidence" {
                     1,000 of 1,000 fresh runs gave the event
     Second dataset: [0 (2 times)]
                     0 of 1,000 fresh runs gave the event
+    Tried:          4,334 pairs, with at least 2,083 runs on each dataset
     """
 }
 
@@ -37,7 +40,8 @@ test "a bound that equals the claim is no violation, and one just above it shows
 test "a report with no violation shows each of its own numbers" {
   pair = Pair { first: [-1.5, 7.0, 7.0, 7.0, -1.5], second: [7.0, 7.0, 7.0, -1.5] }
   counts = Counts { runs: 400, first_hits: 390, second_hits: 12 }
-  report = judge(Privacy { epsilon: 4.6, delta: 0.25 }, 0.9, pair, :range(-8.0, 6.5), counts)
+  report =
+    judge(Privacy { epsilon: 4.6, delta: 0.25 }, 0.9, pair, :range(-8.0, 6.5), counts, searched)
   expect "{report}" == """
     No violation found. This is not proof that the claim holds.
     Claimed:        epsilon = 4.6, delta = 0.25
@@ -47,6 +51,7 @@ test "a report with no violation shows each of its own numbers" {
                     390 of 400 fresh runs gave the event
     Second dataset: [7 (3 times), -1.5]
                     12 of 400 fresh runs gave the event
+    Tried:          4,334 pairs, with at least 2,083 runs on each dataset
     """
 
   expect rounded_down(report.detection_limit) == 4.6
@@ -79,7 +84,9 @@ test "a default audit that sees nothing at all says no more than that" {
   pair = Pair { first: [1.0], second: [] }
   counts = Counts { runs: 250_000, first_hits: 250_000, second_hits: 250_000 }
   everything = Event.range(-F64.infinity(), F64.infinity())
-  expect "{judge(Privacy { epsilon: 1.0, delta: 1e-9 }, 0.99, pair, everything, counts)}" == """
+  least = Searched { pairs_tried: 1, runs_each: 1 }
+  report = judge(Privacy { epsilon: 1.0, delta: 1e-9 }, 0.99, pair, everything, counts, least)
+  expect "{report}" == """
     No violation found. This is not proof that the claim holds.
     Claimed:        epsilon = 1, delta = 1e-9
     Lower bound:    epsilon >= 0, with confidence 0.99
@@ -88,6 +95,7 @@ test "a default audit that sees nothing at all says no more than that" {
                     250,000 of 250,000 fresh runs gave the event
     Second dataset: []
                     250,000 of 250,000 fresh runs gave the event
+    Tried:          1 pair, with at least 1 run on each dataset
     """
 }
 

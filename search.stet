@@ -22,6 +22,13 @@ type Entrant { at: Size, pick: Pick }
 // Returns the smallest budget that gives every dataset a run in the first round.
 pub fn fewest_runs(pair_count: Size) -> Int { 2 * pair_count * round_count(pair_count) }
 
+// Returns the runs that each dataset of each pair gets in the first round.
+pub fn first_round_runs(pair_count: Size, budget: Int) -> Int {
+  require pair_count >= 1
+
+  budget / round_count(pair_count) / (2 * pair_count)
+}
+
 // The rounds that it takes to leave one pair.
 spec fn rounds_for(pair_count: Int) -> Int {
   claim result >= 1
