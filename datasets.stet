@@ -25,6 +25,13 @@ pub fn Limits.allows(self, record: F64) -> Bool {
   @low <= record <= @high and (not @whole_numbers or record.floor() == record)
 }
 
+// Returns the position of the first record that isn't allowed.
+pub fn Limits.find_disallowed(self, records: [F64]) -> Int? {
+  claim (result is none) == is_within(records, self)
+
+  records.find_where(record => not @allows(record))
+}
+
 // Returns the allowed value that's nearest to this fraction of the way from low to high.
 fn Limits.value_at(self, fraction: F64) -> F64 {
   require @is_valid()
@@ -82,16 +89,38 @@ pub spec fn can_differ(neighbors: Neighbors, limits: Limits) -> Bool {
   neighbors is :add_or_remove or limits.low < limits.high
 }
 
+// Returns what the record that differs is tried as, without repeats. The limits come first.
+pub fn trial_values(limits: Limits, values: [F64]) -> List<F64> {
+  require limits.is_valid()
+  claim if is_within(values, limits) { is_within(result, limits) }
+  claim result.size > 0
+    and if limits.low < limits.high { result.size > 1 and result[0] != result[1] }
+
+  var usual = List<F64>()
+  for value in [limits.high, limits.low, limits.value_at(0.5)] { usual.push_unique(value) }
+
+  var others = values.filter(value => not usual.has(value))
+  others.sort()
+  others.dedup()
+  usual + others
+}
+
 // Returns the pairs to try, none of them twice. A size counts the records of the larger dataset.
 // There are no pairs if a record has to be replaced and the limits allow only one value.
-pub fn neighboring_pairs(neighbors: Neighbors, limits: Limits, sizes: [Int]) -> List<Pair> {
-  require limits.is_valid(), sizes.all(size => size >= 1)
+pub fn neighboring_pairs(
+  neighbors: Neighbors,
+  limits: Limits,
+  sizes: [Int],
+  values: [F64] = [],
+) -> List<Pair> {
+  require limits.is_valid(), sizes.all(size => size >= 1), values.all(value => limits.allows(value))
   claim every pair in result { pair.is_fair(neighbors, limits) }
 
   // There's something to try whenever two datasets can differ, and only at the sizes asked for.
   claim result.is_empty() == (sizes.is_empty() or not can_differ(neighbors, limits))
   claim every pair in result { sizes.has(pair.size()) }
 
+  trials = trial_values(limits, values)
   var made = PairSet.new()
   spec has_pairs = can_differ(neighbors, limits)
   for sizes_done, size in sizes {
@@ -100,7 +129,7 @@ pub fn neighboring_pairs(neighbors: Neighbors, limits: Limits, sizes: [Int]) -> 
 
       // A function that cuts its input short, or weights it by order, treats the ends differently.
       for at in [0, others.size] {
-        for pair in take pairs_around(others, at, neighbors, limits) { made.add(pair) }
+        for pair in take pairs_around(others, at, neighbors, trials) { made.add(pair) }
       }
     }
   }
@@ -136,27 +165,30 @@ fn low_counts(size: Size) -> List<Int> {
 }
 
 // Returns pairs that share `others`, and differ in a record at the position `at`.
-fn pairs_around(others: [F64], at: Size, neighbors: Neighbors, limits: Limits) -> List<Pair> {
-  require limits.is_valid(), at <= others.size
-  claim if is_within(others, limits) {
-    every pair in result { pair.is_fair(neighbors, limits) }
+fn pairs_around(others: [F64], at: Size, neighbors: Neighbors, trials: [F64]) -> List<Pair> {
+  require at <= others.size
+  claim every limits: Limits {
+    if is_within(others, limits) and is_within(trials, limits) {
+      every pair in result { pair.is_fair(neighbors, limits) }
+    }
   }
 
-  claim (result.size > 0) == can_differ(neighbors, limits)
   claim every pair in result { pair.size() == others.size + 1 }
 
-  (low, middle, high) = (limits.low, limits.value_at(0.5), limits.high)
   var pairs = List<Pair>()
   match neighbors {
-    :add_or_remove => for added in [high, low, middle] {
+    :add_or_remove => for added in trials {
       pairs.push(Pair { first: with_record(others, at, added), second: others })
     }
-    :replace => for (one, other) in [(high, low), (middle, low), (high, middle)] {
-      if one == other { continue }
-      pairs.push(Pair {
-        first: with_record(others, at, one),
-        second: with_record(others, at, other),
-      })
+    :replace => for done, one in trials {
+      // The pairs' order decides which random numbers each gets, so a seed's report depends on it.
+      for other in reverse trials[..done] {
+        (higher, lower) = if one > other { (one, other) } else { (other, one) }
+        pairs.push(Pair {
+          first: with_record(others, at, higher),
+          second: with_record(others, at, lower),
+        })
+      }
     }
   }
 

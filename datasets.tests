@@ -107,3 +107,20 @@ test "limits have to be finite, in order, and whole if the records are" {
     Limits { low: 0.5, high: 2.0, whole_numbers: true },
   ).is_valid()
 }
+
+test "the trial values are the limits, halfway and the caller's, without repeats" {
+  limits = Limits { low: -4.0, high: 8.0 }
+  expect trial_values(limits, []) == [8.0, -4.0, 2.0]
+  expect trial_values(limits, [7.0, 0.0, 2.0, 1.0, -0.0, 7.0, 8.0])
+    == [8.0, -4.0, 2.0, 0.0, 1.0, 7.0]
+}
+
+test "a caller's value is added, or set against each other trial value, in the usual order" {
+  limits = Limits { low: 0.0, high: 10.0 }
+  expect neighboring_pairs(:add_or_remove, limits, [1], [3.0])
+    == [10.0, 0.0, 5.0, 3.0].map(added => Pair { first: [added], second: [] })
+  expect neighboring_pairs(:replace, limits, [1], [3.0])
+    == [(10.0, 0.0), (5.0, 0.0), (10.0, 5.0), (5.0, 3.0), (3.0, 0.0), (10.0, 3.0)].map(
+      ((one, other)) => Pair { first: [one], second: [other] }
+    )
+}

@@ -38,6 +38,8 @@ pub data Options {
   confirming_runs: Int = 250_000,
   // An audit is refused if its datasets and its search might need more bytes than this.
   memory_limit: Int = 8_000_000_000,
+  // The record that differs is tried as each of these, as well as at the limits and halfway.
+  values: List<F64> = [],
 }
 
 // About the most memory that an audit keeps. Each size has dozens of datasets.
@@ -51,6 +53,8 @@ pub type SettingError =
   | confidence
   | sizes
   | confirming_runs
+  // This holds the position of the first of `values` that the limits don't allow.
+  | bad_value(Int)
   | nothing_to_replace
   // This holds the fewest that would do.
   | too_few_search_runs(Int)
@@ -71,6 +75,7 @@ pub SettingError is Shown {
       :confidence => "confidence has to be more than 0, and less than 1"
       :sizes => "sizes needs at least one size, and each has to be at least 1"
       :confirming_runs => "confirming_runs has to be at least 1"
+      :bad_value(at) => "values[{at}] isn't a record that the limits allow"
       :nothing_to_replace => "a record can't be replaced, since the limits allow only one value"
       :too_few_search_runs(fewest) => "search_runs has to be at least {fewest} for these datasets"
       :too_much_memory(bytes) => {
@@ -139,7 +144,10 @@ pub fn audit<E>(
 
   // The search aims at the caller's own claim, with the caller's own sizes, budget and confidence.
   claim before search.best_candidate(_, tried, budget, goal, _) {
-    identical(tried, datasets.neighboring_pairs(options.neighbors, limits, options.sizes))
+    identical(
+      tried,
+      datasets.neighboring_pairs(options.neighbors, limits, options.sizes, options.values),
+    )
       and budget == options.search_runs
       and goal.runs == options.confirming_runs
       and identical(goal.delta, claimed.delta)
@@ -174,7 +182,7 @@ pub fn audit<E>(
   }
 
   check_settings(claimed, limits, options)
-  pairs = datasets.neighboring_pairs(options.neighbors, limits, options.sizes)
+  pairs = datasets.neighboring_pairs(options.neighbors, limits, options.sizes, options.values)
   if pairs.is_empty() { fail SettingError.nothing_to_replace }
   fewest = search.fewest_runs(pairs.size)
   if options.search_runs < fewest { fail SettingError.too_few_search_runs(fewest) }
@@ -212,11 +220,12 @@ spec fn are_usable(claimed: Privacy, limits: Limits, options: Options) -> Bool {
     and datasets.can_differ(options.neighbors, limits)
     and options.sizes.size > 0
     and (every size in options.sizes { size > 0 })
+    and datasets.is_within(options.values, limits)
     and options.confirming_runs > 0
     and perfect_bound(claimed, options) > claimed.epsilon
     and most_bytes(options) <= options.memory_limit
     and options.search_runs >= search.fewest_runs(
-      datasets.neighboring_pairs(options.neighbors, limits, options.sizes).size
+      datasets.neighboring_pairs(options.neighbors, limits, options.sizes, options.values).size
     )
 }
 
@@ -237,6 +246,7 @@ fn check_settings(claimed: Privacy, limits: Limits, options: Options) fails Sett
   if not (0.0 < options.confidence < 1.0) { fail :confidence }
   if options.sizes.is_empty() or not options.sizes.all(size => size >= 1) { fail :sizes }
   if options.confirming_runs < 1 { fail :confirming_runs }
+  if limits.find_disallowed(options.values) is some(at) { fail :bad_value(at) }
 
   bytes = most_bytes(options)
   if bytes > options.memory_limit { fail :too_much_memory(bytes) }

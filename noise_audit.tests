@@ -38,6 +38,7 @@ test "the defaults are those that README.md promises" {
     search_runs: 2_000_000,
     confirming_runs: 250_000,
     memory_limit: 8_000_000_000,
+    values: [],
   }
 
   expect Privacy { epsilon: 1.0 }.delta == 0.0
