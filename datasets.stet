@@ -195,7 +195,7 @@ fn pairs_around(others: [F64], at: Size, neighbors: Neighbors, trials: [F64]) ->
   pairs
 }
 
-fn with_record(others: [F64], at: Size, record: F64) -> List<F64> {
+pub fn with_record(others: [F64], at: Size, record: F64) -> List<F64> {
   require at <= others.size
   claim result.size == others.size + 1
   claim identical(result[at], record) and identical(result.without(at), others)

@@ -1,0 +1,70 @@
+// Pairs a dataset that the caller supplied with its neighbors.
+
+import ./datasets { Limits, Neighbors, Pair }
+
+// The most positions of one dataset at which a record is removed or replaced.
+const most_positions = 100
+
+// Returns pairs that have the dataset first, and a neighbor second. A pair may come up twice.
+pub fn pairs_from(dataset: [F64], neighbors: Neighbors, trials: [F64]) -> List<Pair> {
+  claim every pair in result { identical(pair.first, dataset) }
+  claim every limits: Limits {
+    if datasets.is_within(dataset, limits) and datasets.is_within(trials, limits) {
+      every pair in result { pair.is_fair(neighbors, limits) }
+    }
+  }
+
+  others = match neighbors {
+    :add_or_remove => removals(dataset) + additions(dataset, trials)
+    :replace => replacements(dataset, trials)
+  }
+
+  var pairs = List<Pair>()
+  for other in take others { pairs.push(Pair { first: dataset, second: other }) }
+  pairs
+}
+
+fn removals(dataset: [F64]) -> List<List<F64>> {
+  positions(dataset).map(at => {
+    var records = copy dataset
+    _ = records.remove(at)
+    records
+  })
+}
+
+fn additions(dataset: [F64], trials: [F64]) -> List<List<F64>> {
+  var made = List<List<F64>>()
+  for at in [0, dataset.size] {
+    for added in trials { made.push(datasets.with_record(dataset, at, added)) }
+  }
+
+  made
+}
+
+fn replacements(dataset: [F64], trials: [F64]) -> List<List<F64>> {
+  var made = List<List<F64>>()
+  for at in positions(dataset) {
+    for record in trials {
+      if record == dataset[at] { continue }
+      var records = copy dataset
+      records[at] = record
+      made.push(records)
+    }
+  }
+
+  made
+}
+
+// Returns the positions at which a record is removed or replaced. In a long dataset, they're spread
+// evenly over the ranks of its records, from the lowest to the highest.
+fn positions(dataset: [F64]) -> List<Size> {
+  claim result.size == min(dataset.size, most_positions)
+  claim every at in result { at < dataset.size }
+
+  var all = List<Size>.filled_by(dataset.size, at => at)
+  if dataset.size <= most_positions { return all }
+
+  // The sort is stable, so ties stay in the order of their positions.
+  all.sort_by(at => dataset[at])
+  List.filled_by(most_positions, k => all[k * (dataset.size - 1) / (most_positions - 1)])
+}
