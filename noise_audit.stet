@@ -12,6 +12,7 @@ import random { Rng }
 import ./datasets
 import ./events
 import ./leakage
+import ./plan { Plan }
 import ./ranges { Goal }
 import ./report { Searched }
 import ./runs { Runner }
@@ -40,6 +41,8 @@ pub data Options {
   memory_limit: Int = 8_000_000_000,
   // The record that differs is tried as each of these, as well as at the limits and halfway.
   values: List<F64> = [],
+  // Each of these is tried against its neighbors. If there are any, `sizes` may be empty.
+  datasets: List<List<F64>> = [],
 }
 
 // About the most memory that an audit keeps. Each size has dozens of datasets.
@@ -55,6 +58,10 @@ pub type SettingError =
   | confirming_runs
   // This holds the position of the first of `values` that the limits don't allow.
   | bad_value(Int)
+  // This holds the position of one of `datasets`, and that of the record in it.
+  | bad_record(Int, Int)
+  // The dataset at this position has no record to replace.
+  | empty_dataset(Int)
   | nothing_to_replace
   // This holds the fewest that would do.
   | too_few_search_runs(Int)
@@ -76,6 +83,8 @@ pub SettingError is Shown {
       :sizes => "sizes needs at least one size, and each has to be at least 1"
       :confirming_runs => "confirming_runs has to be at least 1"
       :bad_value(at) => "values[{at}] isn't a record that the limits allow"
+      :bad_record(source, at) => "datasets[{source}][{at}] isn't a record that the limits allow"
+      :empty_dataset(source) => "datasets[{source}] is empty, so it has no record to replace"
       :nothing_to_replace => "a record can't be replaced, since the limits allow only one value"
       :too_few_search_runs(fewest) => "search_runs has to be at least {fewest} for these datasets"
       :too_much_memory(bytes) => {
@@ -144,10 +153,7 @@ pub fn audit<E>(
 
   // The search aims at the caller's own claim, with the caller's own sizes, budget and confidence.
   claim before search.best_candidate(_, tried, budget, goal, _) {
-    identical(
-      tried,
-      datasets.neighboring_pairs(options.neighbors, limits, options.sizes, options.values),
-    )
+    identical(tried, plan_for(limits, options).pairs)
       and budget == options.search_runs
       and goal.runs == options.confirming_runs
       and identical(goal.delta, claimed.delta)
@@ -182,7 +188,7 @@ pub fn audit<E>(
   }
 
   check_settings(claimed, limits, options)
-  pairs = datasets.neighboring_pairs(options.neighbors, limits, options.sizes, options.values)
+  Plan { pairs, sources } = plan_for(limits, options)
   if pairs.is_empty() { fail SettingError.nothing_to_replace }
   fewest = search.fewest_runs(pairs.size)
   if options.search_runs < fewest { fail SettingError.too_few_search_runs(fewest) }
@@ -204,6 +210,7 @@ pub fn audit<E>(
   searched = Searched {
     pairs_tried: pairs.size,
     runs_each: search.first_round_runs(pairs.size, options.search_runs),
+    source: sources.get(chosen.at),
   }
 
   report.judge(claimed, options.confidence, chosen.pair, chosen.event, counts, searched)
@@ -218,15 +225,17 @@ spec fn are_usable(claimed: Privacy, limits: Limits, options: Options) -> Bool {
     and options.confidence < 1.0
     and limits.is_valid()
     and datasets.can_differ(options.neighbors, limits)
-    and options.sizes.size > 0
+    and (options.sizes.size > 0 or options.datasets.size > 0)
     and (every size in options.sizes { size > 0 })
     and datasets.is_within(options.values, limits)
+    and (every dataset in options.datasets {
+      datasets.is_within(dataset, limits)
+        and (dataset.size > 0 or options.neighbors is :add_or_remove)
+    })
     and options.confirming_runs > 0
     and perfect_bound(claimed, options) > claimed.epsilon
     and most_bytes(options) <= options.memory_limit
-    and options.search_runs >= search.fewest_runs(
-      datasets.neighboring_pairs(options.neighbors, limits, options.sizes, options.values).size
-    )
+    and options.search_runs >= search.fewest_runs(plan_for(limits, options).pairs.size)
 }
 
 // The bound of a function that gives the event in every run on one dataset, and none on the other.
@@ -244,12 +253,25 @@ fn check_settings(claimed: Privacy, limits: Limits, options: Options) fails Sett
   if not (0.0 <= claimed.delta < 1.0) { fail :delta }
   if not limits.is_valid() { fail :limits }
   if not (0.0 < options.confidence < 1.0) { fail :confidence }
-  if options.sizes.is_empty() or not options.sizes.all(size => size >= 1) { fail :sizes }
+  if options.sizes.is_empty() and options.datasets.is_empty() { fail :sizes }
+  if not options.sizes.all(size => size >= 1) { fail :sizes }
   if options.confirming_runs < 1 { fail :confirming_runs }
-  if limits.find_disallowed(options.values) is some(at) { fail :bad_value(at) }
+  check_records(limits, options)
 
   bytes = most_bytes(options)
   if bytes > options.memory_limit { fail :too_much_memory(bytes) }
+}
+
+fn check_records(limits: Limits, options: Options) fails SettingError {
+  if limits.find_disallowed(options.values) is some(at) { fail :bad_value(at) }
+  for source, dataset in options.datasets {
+    if limits.find_disallowed(dataset) is some(at) { fail :bad_record(source, at) }
+    if dataset.is_empty() and options.neighbors is :replace { fail :empty_dataset(source) }
+  }
+}
+
+fn plan_for(limits: Limits, options: Options) -> Plan {
+  Plan.of(options.neighbors, limits, options.sizes, options.values, options.datasets)
 }
 
 // Refuses an audit that no function could fail, since its verdict would look like a pass.

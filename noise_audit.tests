@@ -39,6 +39,7 @@ test "the defaults are those that README.md promises" {
     confirming_runs: 250_000,
     memory_limit: 8_000_000_000,
     values: [],
+    datasets: [],
   }
 
   expect Privacy { epsilon: 1.0 }.delta == 0.0

@@ -8,6 +8,7 @@ import random { Rng }
 import ./datasets
 import ./events { Event }
 import ./noise_audit { Limits, Options, Privacy, Report }
+import ./plan { Plan }
 import ./runs
 
 // The prover assumes nothing of a port's answers, so this stands for any function, even one that
@@ -57,8 +58,8 @@ pub fn audit_any_function(
   // makes calls of its own, or cuts a dataset short, so these rule that out.
   claim Audited.call.calls.size == runs.run.calls.size
   claim before Audited.call(records, _) {
-    any datasets.neighboring_pairs(_, _, _) returned pairs {
-      any pair in pairs {
+    any Plan.of returned planned {
+      any pair in planned.pairs {
         identical(records, pair.first) or identical(records, pair.second)
       }
     }

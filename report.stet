@@ -25,6 +25,8 @@ pub type Report {
   // The pairs that were searched, and the runs on each side of each in the search's first round.
   pub readonly pairs_tried: Int,
   pub readonly runs_each: Int,
+  // The position of the caller's earliest dataset that gave the pair, if any did.
+  pub readonly source: Int?,
 }
   claim (@verdict is :violation) == (@lower_bound > @claimed.epsilon)
   claim 0.0 <= @claimed.delta < 1.0 and 0.0 < @confidence < 1.0
@@ -39,7 +41,7 @@ pub type Report {
   )
 
 // What a report says of the search.
-pub data Searched { pairs_tried: Int, runs_each: Int }
+pub data Searched { pairs_tried: Int, runs_each: Int, source: Int? = none }
 
 // Judges a claim by the counts of the confirming runs.
 pub fn judge(
@@ -55,7 +57,7 @@ pub fn judge(
   lower_bound = leakage.lower_bound(counts, claimed.delta, confidence)
   verdict: Verdict = if lower_bound > claimed.epsilon { :violation } else { :no_violation_found }
   detection_limit = leakage.detection_limit(counts.runs, claimed.delta, confidence)
-  Searched { pairs_tried, runs_each } = searched
+  Searched { pairs_tried, runs_each, source } = searched
   Report {
     verdict,
     lower_bound,
@@ -67,6 +69,7 @@ pub fn judge(
     counts,
     pairs_tried,
     runs_each,
+    source,
   }
 }
 

@@ -14,7 +14,13 @@ const thinning = 4
 
 // The event seems likelier on the pair's first dataset. There are no counts here, so that none of
 // the search's runs can reach the bound.
-pub data Candidate { pair: Pair, event: Event }
+pub data Candidate {
+  pair: Pair,
+  event: Event,
+  // The pair's position in the list, and whether its datasets are in the other order there.
+  at: Size,
+  is_swapped: Bool,
+}
 
 // A pair's position in the list, and its best event in the latest round.
 type Entrant { at: Size, pick: Pick }
@@ -60,9 +66,11 @@ pub fn best_candidate<E>(
   require pairs.size >= 1, budget >= fewest_runs(pairs.size), goal.runs >= 1
   claim fails == (runs.run failed _)
   claim if succeeds {
-    any pair in pairs {
-      identical(result.pair, pair) or identical(result.pair, pair.swapped())
-    }
+    result.at < pairs.size
+      and identical(
+        result.pair,
+        if result.is_swapped { pairs[result.at].swapped() } else { pairs[result.at] },
+      )
   }
 
   claim before runs.run(_, dataset, _, _) {
@@ -104,14 +112,17 @@ pub fn best_candidate<E>(
 
     entrants.sort_by(entrant => -entrant.pick.score)
     entrants.truncate(entrants.size.ceil_div(thinning))
-    if entrants is [winner] { return candidate_of(pairs[winner.at], winner.pick) }
+    if entrants is [winner] { return candidate_of(pairs[winner.at], winner) }
     contenders = entrants.map(entrant => entrant.at)
   }
 }
 
-fn candidate_of(pair: Pair, pick: Pick) -> Candidate {
+fn candidate_of(pair: Pair, winner: Entrant) -> Candidate {
+  is_swapped = not winner.pick.is_likelier_on_first
   Candidate {
-    pair: if pick.is_likelier_on_first { pair } else { pair.swapped() },
-    event: pick.event,
+    pair: if is_swapped { pair.swapped() } else { pair },
+    event: winner.pick.event,
+    at: winner.at,
+    is_swapped,
   }
 }

@@ -23,6 +23,7 @@ test "the one pair that leaks is found, with the likelier dataset first" {
   )
 
   expect found.pair == Pair { first: [telling], second: [] }
+  expect F64(found.at) == telling and found.is_swapped
 
   // The cut may take in the few highest ordinary outputs, if those fell on the same dataset.
   expect found.event is :range(low, high) and 0.99 < low <= 9.0 and high == F64.infinity()

@@ -43,7 +43,7 @@ test "the age count passes with the usual values, even if I list them" {
 test "the age count is caught with a value that it counts" {
   found = audit_age_count(Options { values: [20.0] })
   expect found.verdict is :violation and "{found}".contains("epsilon >= 10.761,")
-  expect found.pairs_tried == 163 and found.runs_each == 1_533
+  expect found.pairs_tried == 163 and found.runs_each == 1_533 and found.source is none
 
   replaced = audit_age_count(Options { values: [20.0], neighbors: :replace })
   expect replaced.verdict is :violation and replaced.pairs_tried == 258
@@ -62,4 +62,89 @@ test "the first value that my limits don't allow is refused, and named" {
   problem = refusal(Options { values: [20.0, bad, -2.0] })
   expect problem == :bad_value(1)
   expect "{problem}" == "values[1] isn't a record that the limits allow"
+}
+
+const bad_datasets = Options { datasets: [[1.0, 2.0], [4.0, 5.0, 101.0, -1.0]] }
+
+test "the first record that my limits don't allow is refused, and named" {
+  problem = refusal(bad_datasets)
+  expect problem == :bad_record(1, 2)
+  expect "{problem}" == "datasets[1][2] isn't a record that the limits allow"
+  expect refusal(Options { datasets: [[7.0, each(0.5, F64.nan())]] }) == :bad_record(0, 1)
+}
+
+test "an empty dataset has no record to replace" {
+  problem = refusal(Options { neighbors: :replace, datasets: [[1.0], [], [-1.0]] })
+  expect problem == :empty_dataset(1)
+  expect "{problem}" == "datasets[1] is empty, so it has no record to replace"
+  expect refusal(Options { neighbors: :replace, datasets: [[-1.0], []] }) == :bad_record(0, 0)
+}
+
+test "my records are checked after the simple settings and my values" {
+  expect refusal(bad_datasets, Privacy { epsilon: -1.0 }) == :epsilon
+  expect refusal(bad_datasets, Privacy { epsilon: 1.0, delta: 1.0 }) == :delta
+  expect refusal(bad_datasets, limits: Limits { low: 1.0, high: 0.0 }) == :limits
+  expect refusal(Options { ..bad_datasets, confidence: 2.0 }) == :confidence
+  expect refusal(Options { ..bad_datasets, sizes: [0] }) == :sizes
+  expect refusal(Options { ..bad_datasets, confirming_runs: 0 }) == :confirming_runs
+  expect refusal(Options { ..bad_datasets, values: [20.0, each(20.5, F64.nan())] }) == :bad_value(1)
+}
+
+test "my records are checked before the other settings" {
+  expect refusal(bad_datasets, Privacy { epsilon: each(12.0, 50.0) }) == :bad_record(1, 2)
+  expect refusal(Options { ..bad_datasets, search_runs: 1 }) == :bad_record(1, 2)
+  expect refusal(Options { ..bad_datasets, memory_limit: 0 }) == :bad_record(1, 2)
+
+  only_one = Limits { low: 1.0, high: 1.0 }
+  replacing = Options { ..bad_datasets, neighbors: :replace }
+  expect refusal(replacing, limits: only_one) == :bad_record(0, 1)
+  expect refusal(Options { ..replacing, datasets: [[1.0]] }, limits: only_one)
+    == :nothing_to_replace
+}
+
+test "sizes may only be empty if I give a dataset" {
+  expect refusal(Options { sizes: [], values: [20.0] }) == :sizes
+
+  options = Options { sizes: [], datasets: [[]], search_runs: 6, confirming_runs: 100 }
+  expect refusal(Options { ..options, search_runs: 5 }) == :too_few_search_runs(6)
+  expect audit_age_count(options).pairs_tried == 3
+}
+
+// Audits a function that gives 1 for one list of records, and 0 for any other.
+fn audit_giveaway(telling: [F64], options: Options) -> Report {
+  var rng = random.new(1)
+  audit(
+    (records, edit _) => if records == telling { 1.0 } else { 0.0 },
+    claimed,
+    Limits { low: 0.0, high: 10.0, whole_numbers: true },
+    edit rng,
+    Options { ..options, search_runs: 20_000, confirming_runs: 100 },
+  )
+}
+
+test "the source is my earliest dataset that gave the reported pair, or none" {
+  options = Options { sizes: [1], datasets: [[3.0, 3.0, 7.0], [3.0, 7.0], [3.0, 7.0]] }
+  expect audit_giveaway([3.0, 3.0], options).source == 0
+  expect audit_giveaway([7.0], options).source == 1
+  expect audit_giveaway([5.0], options).source is none
+}
+
+test "a long dataset loses records of every rank, and each pair is run as often as it says" {
+  mine = List.filled_by(1_000, at => F64(at % 101))
+  options = Options { sizes: [], datasets: [mine], search_runs: 2_000, confirming_runs: 20 }
+  var rng = random.new(1), given = List<List<F64>>()
+  found = audit((records, edit _) => {
+    given.push(records)
+    0.0
+  }, claimed, ages, edit rng, options)
+
+  expect found.pairs_tried == 106 and found.runs_each == 2
+
+  // The first round runs my dataset twice, and then a neighbor twice, for each pair in turn.
+  first_round = given[..106 * 4].chunks(4).list()
+  expect first_round.all(calls => calls[0] == mine and calls[1] == mine and calls[2] == calls[3])
+
+  removed =
+    first_round.filter(calls => calls[2].size == 999).map(calls => mine.sum() - calls[2].sum())
+  expect removed.sorted() == whole_numbers(0, 91) + whole_numbers(93, 100)
 }
