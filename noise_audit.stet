@@ -211,6 +211,7 @@ pub fn audit<E>(
     pairs_tried: pairs.size,
     runs_each: search.first_round_runs(pairs.size, options.search_runs),
     source: sources.get(chosen.at),
+    is_swapped: chosen.is_swapped,
   }
 
   report.judge(claimed, options.confidence, chosen.pair, chosen.event, counts, searched)

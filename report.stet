@@ -27,6 +27,8 @@ pub type Report {
   pub readonly runs_each: Int,
   // The position of the caller's earliest dataset that gave the pair, if any did.
   pub readonly source: Int?,
+  // Whether that dataset is the pair's second.
+  is_swapped: Bool,
 }
   claim (@verdict is :violation) == (@lower_bound > @claimed.epsilon)
   claim 0.0 <= @claimed.delta < 1.0 and 0.0 < @confidence < 1.0
@@ -40,8 +42,16 @@ pub type Report {
     ),
   )
 
+// Callers can compare reports, though one field is private.
+pub Report is Equal
+
 // What a report says of the search.
-pub data Searched { pairs_tried: Int, runs_each: Int, source: Int? = none }
+pub data Searched {
+  pairs_tried: Int,
+  runs_each: Int,
+  source: Int? = none,
+  is_swapped: Bool = false,
+}
 
 // Judges a claim by the counts of the confirming runs.
 pub fn judge(
@@ -57,7 +67,7 @@ pub fn judge(
   lower_bound = leakage.lower_bound(counts, claimed.delta, confidence)
   verdict: Verdict = if lower_bound > claimed.epsilon { :violation } else { :no_violation_found }
   detection_limit = leakage.detection_limit(counts.runs, claimed.delta, confidence)
-  Searched { pairs_tried, runs_each, source } = searched
+  Searched { pairs_tried, runs_each, source, is_swapped } = searched
   Report {
     verdict,
     lower_bound,
@@ -70,6 +80,7 @@ pub fn judge(
     pairs_tried,
     runs_each,
     source,
+    is_swapped,
   }
 }
 
@@ -91,15 +102,16 @@ pub Report is Shown {
 }
 
 fn Report.evidence(self) -> Text {
+  (first, second) = @dataset_texts()
   runs = @counts.runs.with_commas()
   (pairs, runs_each) = (@pairs_tried.with_noun("pair"), @runs_each.with_noun("run"))
   """
     Claimed:        epsilon = {@claimed.epsilon}, delta = {@claimed.delta}
     Lower bound:    epsilon >= {bound_text(@lower_bound, @claimed)}, with confidence {@confidence}
     Event:          {@event}
-    First dataset:  {dataset_text(@pair.first)}
+    First dataset:  {first}
                     {@counts.first_hits.with_commas()} of {runs} fresh runs gave the event
-    Second dataset: {dataset_text(@pair.second)}
+    Second dataset: {second}
                     {@counts.second_hits.with_commas()} of {runs} fresh runs gave the event
     Tried:          {pairs}, with at least {runs_each} on each dataset
     """
@@ -118,6 +130,32 @@ pub fn rounded_down(bound: F64) -> F64 {
   // The product may itself have been rounded up.
   if thousandths / 1000.0 > bound { thousandths -= 1.0 }
   thousandths / 1000.0
+}
+
+// A caller's dataset may be long, so it's named and not listed.
+fn Report.dataset_texts(self) -> (Text, Text) {
+  source = @source else return (dataset_text(@pair.first), dataset_text(@pair.second))
+  name = "datasets[{source}]"
+  if @is_swapped {
+    ("{name} {change_text(@pair.second, @pair.first)}", name)
+  } else {
+    (name, "{name} {change_text(@pair.first, @pair.second)}")
+  }
+}
+
+// Says how to make a neighbor from a dataset. Among equal records, several positions may fit. The
+// lowest is just before the longest ending that the two share.
+fn change_text(dataset: [F64], neighbor: [F64]) -> Text {
+  var shared = 0
+  while shared < min(dataset.size, neighbor.size) {
+    if dataset[dataset.size - 1 - shared] != neighbor[neighbor.size - 1 - shared] { break }
+    shared += 1
+  }
+
+  at = max(dataset.size, neighbor.size) - 1 - shared
+  if neighbor.size < dataset.size { return "without {dataset[at]} at position {at}" }
+  if neighbor.size > dataset.size { return "with {neighbor[at]} added at position {at}" }
+  "with {neighbor[at]} in place of {dataset[at]} at position {at}"
 }
 
 // Writes the records in order, with a repeated one as in "0 (9 times)".

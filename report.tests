@@ -117,3 +117,23 @@ test "a dataset can be read back from its text" (groups: List<(Record, u8)>) {
   records = groups.flat_map(((record, times)) => List<F64>.filled(times, record))
   expect read_dataset(dataset_text(records)) == records
 }
+
+test change_text {
+  [3.0, 3.0, 7.0], [3.0, 7.0]             => "without 3 at position 0"
+  [3.0, 7.0, 3.0], [3.0, 7.0]             => "without 3 at position 2"
+  [2.5], []                               => "without 2.5 at position 0"
+  [], [2.5]                               => "with 2.5 added at position 0"
+  [3.0, 7.0, 7.0], [3.0, 7.0, 7.0, 7.0]   => "with 7 added at position 1"
+  [1.0, 0.0, -0.0], [1.0, 0.0, -0.0, 0.0] => "with 0 added at position 1"
+  [3.0, 3.0, 7.0], [3.0, 5.0, 7.0]        => "with 5 in place of 3 at position 1"
+}
+
+test "a change is given at the lowest position that fits" (bits: List<Bool>) {
+  larger = bits.map(bit => if bit { 1.0 } else { 0.0 })
+  smaller = List.filled_by(larger.size, at => copy larger[..at] + copy larger[at + 1..])
+  for at, records in smaller {
+    lowest = smaller.find(records) else panic("it's one of them")
+    expect change_text(larger, records) == "without {larger[at]} at position {lowest}"
+    expect change_text(records, larger) == "with {larger[at]} added at position {lowest}"
+  }
+}

@@ -110,11 +110,11 @@ test "sizes may only be empty if I give a dataset" {
   expect audit_age_count(options).pairs_tried == 3
 }
 
-// Audits a function that gives 1 for one list of records, and 0 for any other.
-fn audit_giveaway(telling: [F64], options: Options) -> Report {
+// Audits a function that gives `output` for one list of records, and 0 for any other.
+fn audit_giveaway(telling: [F64], options: Options, output: F64 = 1.0) -> Report {
   var rng = random.new(1)
   audit(
-    (records, edit _) => if records == telling { 1.0 } else { 0.0 },
+    (records, edit _) => if records == telling { output } else { 0.0 },
     claimed,
     Limits { low: 0.0, high: 10.0, whole_numbers: true },
     edit rng,
@@ -147,4 +147,27 @@ test "a long dataset loses records of every rank, and each pair is run as often 
   removed =
     first_round.filter(calls => calls[2].size == 999).map(calls => mine.sum() - calls[2].sum())
   expect removed.sorted() == whole_numbers(0, 91) + whole_numbers(93, 100)
+}
+
+test "the text names my dataset and its neighbor, in the order of the report's pair" {
+  given: List<List<F64>> = [[3.0, 3.0, 7.0], [3.0, 7.0]]
+  (neighbors, telling, source, change) = each<(Neighbors, List<F64>, Int, Str)>(
+    (:add_or_remove, [3.0, 3.0, 7.0, 10.0], 0, "with 10 added at position 3"),
+    (:add_or_remove, [7.0], 1, "without 3 at position 0"),
+    (:replace, [3.0, 5.0, 7.0], 0, "with 5 in place of 3 at position 1"),
+  )
+
+  // Which dataset the event is likelier on depends on whether the list gives the higher output.
+  output = each(1.0, -1.0)
+  found = audit_giveaway(telling, Options { neighbors, sizes: [], datasets: given }, output)
+  expect found.verdict is :violation and found.source == source
+
+  (mine, name) = (given[source], "datasets[{source}]")
+  lines = "{found}".lines().map(line => copy line)
+  if found.pair == Pair { first: mine, second: telling } {
+    expect lines[4] == "First dataset:  {name}" and lines[6] == "Second dataset: {name} {change}"
+  } else {
+    expect found.pair == Pair { first: telling, second: mine }
+    expect lines[4] == "First dataset:  {name} {change}" and lines[6] == "Second dataset: {name}"
+  }
 }
