@@ -137,6 +137,23 @@ pub fn neighboring_pairs(
   made.into_list()
 }
 
+// Returns the most places that a record differs at, among the pairs of one size. Each is one end
+// of one background.
+pub fn place_count(size: Int) -> i128 {
+  require size >= 1
+
+  splits = low_counts(min(size - 1, most_to_split_fully + 1)).size
+  2 * i128(splits + 2)
+}
+
+// Returns how many pairs each of those places gives.
+pub fn change_count(neighbors: Neighbors, trial_count: Size) -> i128 {
+  match neighbors {
+    :add_or_remove => i128(trial_count)
+    :replace => i128(trial_count) * i128(trial_count - 1) / 2
+  }
+}
+
 // Returns lists of the records that both datasets of a pair share. One record moves a mean most
 // when the others are all at the far limit, and a quantile when they're split between the limits
 // just at its rank.
@@ -200,7 +217,10 @@ pub fn with_record(others: [F64], at: Size, record: F64) -> List<F64> {
   claim result.size == others.size + 1
   claim identical(result[at], record) and identical(result.without(at), others)
 
-  var records = copy others
+  // A copy would have no room for the record, and would then grow by more than it needs.
+  var records = List<F64>()
+  records.reserve(others.size + 1)
+  records.extend(others)
   records.insert(at, record)
   records
 }

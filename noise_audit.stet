@@ -12,6 +12,7 @@ import random { Rng }
 import ./datasets
 import ./events
 import ./leakage
+import ./memory
 import ./plan { Plan }
 import ./ranges { Goal }
 import ./report { Searched }
@@ -44,10 +45,6 @@ pub data Options {
   // Each of these is tried against its neighbors. If there are any, `sizes` may be empty.
   datasets: List<List<F64>> = [],
 }
-
-// About the most memory that an audit keeps. Each size has dozens of datasets.
-const bytes_per_record = 700
-const bytes_per_search_run = 32
 
 pub type SettingError =
   | epsilon
@@ -235,7 +232,7 @@ spec fn are_usable(claimed: Privacy, limits: Limits, options: Options) -> Bool {
     })
     and options.confirming_runs > 0
     and perfect_bound(claimed, options) > claimed.epsilon
-    and most_bytes(options) <= options.memory_limit
+    and most_bytes(limits, options) <= options.memory_limit
     and options.search_runs >= search.fewest_runs(plan_for(limits, options).pairs.size)
 }
 
@@ -259,7 +256,7 @@ fn check_settings(claimed: Privacy, limits: Limits, options: Options) fails Sett
   if options.confirming_runs < 1 { fail :confirming_runs }
   check_records(limits, options)
 
-  bytes = most_bytes(options)
+  bytes = most_bytes(limits, options)
   if bytes > options.memory_limit { fail :too_much_memory(bytes) }
 }
 
@@ -285,8 +282,9 @@ fn check_refutable(claimed: Privacy, options: Options) fails SettingError {
   fail :too_few_confirming_runs(fewest, leakage.detection_limit(runs, delta, confidence))
 }
 
-// A negative search_runs is only refused later, so it mustn't make up for the datasets.
-fn most_bytes(options: Options) -> i128 {
-  records = options.sizes.sum(size => i128(size))
-  bytes_per_record * records + bytes_per_search_run * i128(max(options.search_runs, 0))
+fn most_bytes(limits: Limits, options: Options) -> i128 {
+  trials = datasets.trial_values(limits, options.values)
+  memory.most_bytes(
+    options.neighbors, options.sizes, trials.size, options.datasets, options.search_runs,
+  )
 }

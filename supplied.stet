@@ -24,6 +24,14 @@ pub fn pairs_from(dataset: [F64], neighbors: Neighbors, trials: [F64]) -> List<P
   pairs
 }
 
+// Returns the most pairs that a dataset of this size gives, counting repeats.
+pub fn most_pairs(size: Size, neighbors: Neighbors, trial_count: Size) -> i128 {
+  match neighbors {
+    :add_or_remove => i128(min(size, most_positions)) + 2 * i128(trial_count)
+    :replace => i128(min(size, most_positions)) * i128(trial_count)
+  }
+}
+
 fn removals(dataset: [F64]) -> List<List<F64>> {
   positions(dataset).map(at => {
     var records = copy dataset

@@ -171,3 +171,38 @@ test "the text names my dataset and its neighbor, in the order of the report's p
     expect lines[4] == "First dataset:  {name} {change}" and lines[6] == "Second dataset: {name}"
   }
 }
+
+test "too many values are refused for memory, before their pairs are built" {
+  limits = Limits { low: 0.0, high: 1_000_000.0, whole_numbers: true }
+  options = Options { neighbors: :replace, values: whole_numbers(1, 100_000) }
+  expect refusal(options, limits: limits) is :too_much_memory(_)
+}
+
+test "a long dataset is refused for memory, if it has many neighbors" {
+  options = Options {
+    neighbors: :replace,
+    values: whole_numbers(0, 100),
+    datasets: [List.filled(100_000, 7.0)],
+  }
+
+  expect refusal(options) is :too_much_memory(_)
+}
+
+test "the memory and the search runs that refusals name are enough for my pairs" {
+  var options = Options {
+    neighbors: each(Neighbors.all),
+    sizes: [1],
+    search_runs: 1,
+    confirming_runs: 20,
+    memory_limit: 0,
+    values: each<List<F64>>([], [20.0]),
+    datasets: [[20.0, 30.0]],
+  }
+
+  :too_much_memory(bytes) = refusal(options) else panic("it needs some memory")
+  expect refusal(Options { ..options, memory_limit: Int(bytes) - 1 }) == :too_much_memory(bytes)
+  options.memory_limit = Int(bytes)
+
+  :too_few_search_runs(fewest) = refusal(options) else panic("it needs more runs")
+  expect audit_age_count(Options { ..options, search_runs: fewest }).verdict is :violation
+}
