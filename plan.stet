@@ -17,6 +17,9 @@ pub fn Plan.of(
 ) -> Plan {
   require limits.is_valid(), sizes.all(size => size >= 1), values.all(value => limits.allows(value))
 
+  made_up = datasets.neighboring_pairs(neighbors, limits, sizes, values)
+  if given.is_empty() { return Plan { pairs: made_up, sources: [] } }
+
   trials = datasets.trial_values(limits, values)
   var tried = PairSet.new(), sources = List<Size>()
 
@@ -28,6 +31,6 @@ pub fn Plan.of(
     }
   }
 
-  for pair in take datasets.neighboring_pairs(neighbors, limits, sizes, values) { tried.add(pair) }
+  for pair in take made_up { tried.add(pair) }
   Plan { pairs: tried.into_list(), sources }
 }
