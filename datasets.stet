@@ -89,20 +89,45 @@ pub spec fn can_differ(neighbors: Neighbors, limits: Limits) -> Bool {
   neighbors is :add_or_remove or limits.low < limits.high
 }
 
+pub spec fn are_distinct(values: [F64]) -> Bool {
+  every at in 0..values.size {
+    every earlier in 0..at { values[earlier] != values[at] }
+  }
+}
+
 // Returns what the record that differs is tried as, without repeats. The limits come first.
 pub fn trial_values(limits: Limits, values: [F64]) -> List<F64> {
   require limits.is_valid()
-  claim if is_within(values, limits) { is_within(result, limits) }
   claim result.size > 0
-    and if limits.low < limits.high { result.size > 1 and result[0] != result[1] }
+  claim if is_within(values, limits) {
+    is_within(result, limits)
+      and are_distinct(result)
+      and (result.size > 1) == (limits.low < limits.high)
+  }
 
-  var usual = List<F64>()
-  for value in [limits.high, limits.low, limits.value_at(0.5)] { usual.push_unique(value) }
+  var usual: List<F64> = [limits.high]
+  if limits.low < limits.high { usual.push(limits.low) }
+  middle = limits.value_at(0.5)
+  if limits.low < middle < limits.high { usual.push(middle) }
+  usual + ascending(values.filter(value => limits.low < value < limits.high and value != middle))
+}
 
-  var others = values.filter(value => not usual.has(value))
-  others.sort()
-  others.dedup()
-  usual + others
+// Returns the numbers in ascending order, each once.
+fn ascending(numbers: [F64]) -> List<F64> {
+  claim every number in result {
+    any given in numbers { identical(number, given) }
+  }
+
+  claim every at in 0..result.size {
+    every earlier in 0..at { result[earlier] < result[at] }
+  }
+
+  var kept = List<F64>()
+  for number in numbers.sorted() {
+    if kept.is_empty() or kept[kept.size - 1] < number { kept.push(number) }
+  }
+
+  kept
 }
 
 // Returns the pairs to try, none of them twice. A size counts the records of the larger dataset.
@@ -185,11 +210,12 @@ fn low_counts(size: Size) -> List<Int> {
 fn pairs_around(others: [F64], at: Size, neighbors: Neighbors, trials: [F64]) -> List<Pair> {
   require at <= others.size
   claim every limits: Limits {
-    if is_within(others, limits) and is_within(trials, limits) {
+    if is_within(others, limits) and is_within(trials, limits) and are_distinct(trials) {
       every pair in result { pair.is_fair(neighbors, limits) }
     }
   }
 
+  claim (result.size > 0) == (trials.size > if neighbors is :replace { 1 } else { 0 })
   claim every pair in result { pair.size() == others.size + 1 }
 
   var pairs = List<Pair>()

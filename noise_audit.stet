@@ -18,6 +18,7 @@ import ./ranges { Goal }
 import ./report { Searched }
 import ./runs { Runner }
 import ./search
+import ./supplied
 
 pub type Privacy = report.Privacy
 pub type Limits = datasets.Limits
@@ -184,6 +185,21 @@ pub fn audit<E>(
       and result.counts.runs == options.confirming_runs
   }
 
+  // The report's source is on one side of its pair, exactly as the caller gave it.
+  claim if succeeds and result.source is some(source) {
+    0 <= source < options.datasets.size
+      and (identical(result.pair.first, options.datasets[source])
+        or identical(result.pair.second, options.datasets[source]))
+  }
+
+  // The report counts the pairs that were searched, and the runs that the search proves each got.
+  claim if succeeds {
+    last search.best_candidate(_, tried, _, _, _) returned _
+      and result.pairs_tried == tried.size
+      and result.runs_each >= 1
+      and result.runs_each == search.first_round_runs(tried.size, options.search_runs)
+  }
+
   check_settings(claimed, limits, options)
   Plan { pairs, sources } = plan_for(limits, options)
   if pairs.is_empty() { fail SettingError.nothing_to_replace }
@@ -192,6 +208,11 @@ pub fn audit<E>(
 
   // This comes last, so that an audit with the runs that it names is accepted.
   check_refutable(claimed, options)
+  prove are_usable(claimed, limits, options)
+  prove every pair in pairs { pair.is_fair(options.neighbors, limits) }
+  prove every pair in pairs {
+    datasets.is_within(pair.first, limits) and datasets.is_within(pair.second, limits)
+  }
 
   var runner = Runner.new(edit rng)
   goal = Goal {
@@ -201,6 +222,7 @@ pub fn audit<E>(
   }
 
   chosen = search.best_candidate(noisy, pairs, options.search_runs, goal, edit runner)
+  prove chosen.pair.is_fair(options.neighbors, limits)
 
   // Only one candidate is confirmed. Keeping the best of several would multiply the false alarms.
   counts = runner.count(noisy, chosen.pair, chosen.event, options.confirming_runs)
@@ -225,15 +247,16 @@ spec fn are_usable(claimed: Privacy, limits: Limits, options: Options) -> Bool {
     and datasets.can_differ(options.neighbors, limits)
     and (options.sizes.size > 0 or options.datasets.size > 0)
     and (every size in options.sizes { size > 0 })
-    and datasets.is_within(options.values, limits)
-    and (every dataset in options.datasets {
-      datasets.is_within(dataset, limits)
-        and (dataset.size > 0 or options.neighbors is :add_or_remove)
-    })
+    and are_records_usable(limits, options)
     and options.confirming_runs > 0
     and perfect_bound(claimed, options) > claimed.epsilon
     and most_bytes(limits, options) <= options.memory_limit
     and options.search_runs >= search.fewest_runs(plan_for(limits, options).pairs.size)
+}
+
+spec fn are_records_usable(limits: Limits, options: Options) -> Bool {
+  datasets.is_within(options.values, limits)
+    and every dataset in options.datasets { supplied.is_usable(dataset, options.neighbors, limits) }
 }
 
 // The bound of a function that gives the event in every run on one dataset, and none on the other.
@@ -261,6 +284,10 @@ fn check_settings(claimed: Privacy, limits: Limits, options: Options) fails Sett
 }
 
 fn check_records(limits: Limits, options: Options) fails SettingError {
+  claim succeeds == are_records_usable(limits, options)
+  claim not fails SettingError.too_large_to_test
+    and not fails SettingError.too_few_confirming_runs(_, _)
+
   if limits.find_disallowed(options.values) is some(at) { fail :bad_value(at) }
   for source, dataset in options.datasets {
     if limits.find_disallowed(dataset) is some(at) { fail :bad_record(source, at) }
@@ -269,6 +296,10 @@ fn check_records(limits: Limits, options: Options) fails SettingError {
 }
 
 fn plan_for(limits: Limits, options: Options) -> Plan {
+  claim if are_records_usable(limits, options) {
+    every pair in result.pairs { pair.is_fair(options.neighbors, limits) }
+  }
+
   Plan.of(options.neighbors, limits, options.sizes, options.values, options.datasets)
 }
 

@@ -16,6 +16,17 @@ pub fn Plan.of(
   given: [List<F64>],
 ) -> Plan {
   require limits.is_valid(), sizes.all(size => size >= 1), values.all(value => limits.allows(value))
+  claim if every dataset in given { datasets.is_within(dataset, limits) } {
+    every pair in result.pairs { pair.is_fair(neighbors, limits) }
+  }
+
+  claim are_sourced(result.pairs, result.sources, given)
+
+  // There's something to try whenever two datasets can differ.
+  claim if (sizes.size > 0 or given.size > 0)
+      and every dataset in given { supplied.is_usable(dataset, neighbors, limits) } {
+    (result.pairs.size > 0) == datasets.can_differ(neighbors, limits)
+  }
 
   made_up = datasets.neighboring_pairs(neighbors, limits, sizes, values)
   if given.is_empty() { return Plan { pairs: made_up, sources: [] } }
@@ -26,11 +37,34 @@ pub fn Plan.of(
   // A repeat is the one that's dropped. So these go first, or a made-up 0 could stand in for a -0
   // that the caller gave.
   for source, dataset in given {
-    for pair in take supplied.pairs_from(dataset, neighbors, trials) {
+    invariant sources.size == tried.pairs.size and are_sourced(tried.pairs, sources, given)
+    invariant if source > 0
+        and supplied.is_usable(given[0], neighbors, limits)
+        and datasets.can_differ(neighbors, limits) {
+      tried.pairs.size > 0
+    }
+
+    spec had_pairs = tried.pairs.size > 0
+    for done, pair in take supplied.pairs_from(dataset, neighbors, trials) {
+      invariant sources.size == tried.pairs.size and are_sourced(tried.pairs, sources, given)
+      invariant if had_pairs or done > 0 { tried.pairs.size > 0 }
+
       if tried.add(pair) { sources.push(source) }
     }
   }
 
-  for pair in take made_up { tried.add(pair) }
+  for pair in take made_up {
+    invariant are_sourced(tried.pairs, sources, given)
+
+    tried.add(pair)
+  }
+
   Plan { pairs: tried.into_list(), sources }
+}
+
+// Whether each pair that has a source has that dataset first, bit for bit.
+pub spec fn are_sourced(pairs: [Pair], sources: [Size], given: [List<F64>]) -> Bool {
+  sources.size <= pairs.size and every at, source in sources {
+    source < given.size and identical(pairs[at].first, given[source])
+  }
 }

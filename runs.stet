@@ -40,8 +40,18 @@ pub fn Runner.sample<E>(
     run.calls.size == max(runs, 0) and result.size == run.calls.size
   }
 
+  claim before run(_, records, _, _) { identical(records, dataset) }
+  claim before run(_, _, seed, number) {
+    seed == old @seed and number == old @next_number + run.calls.size
+  }
+
   var outputs = List<F64>()
-  for _ in 0..runs { add_output(edit outputs, @run_next(noisy, dataset)) }
+  for _ in 0..runs {
+    invariant @has_counted(old self, run.calls.size)
+
+    add_output(edit outputs, @run_next(noisy, dataset))
+  }
+
   outputs
 }
 

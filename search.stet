@@ -88,6 +88,19 @@ pub fn best_candidate<E>(
 
   claim if succeeds { runs.run.calls.size <= budget }
 
+  // The first round samples both datasets of every pair in turn, and gives each its full share.
+  claim if succeeds { Runner.sample.calls.size >= 2 * pairs.size }
+  claim before Runner.sample(_, _, dataset, share) {
+    done = Runner.sample.calls.size
+    if done < 2 * pairs.size {
+      share == first_round_runs(pairs.size, budget)
+        and identical(
+          dataset,
+          if done % 2 == 0 { pairs[done / 2].first } else { pairs[done / 2].second },
+        )
+    }
+  }
+
   // Every event is picked for the caller's goal.
   claim before ranges.best_event(_, _, aim) { identical(aim, goal) }
 
@@ -99,11 +112,19 @@ pub fn best_candidate<E>(
     // What's been spent leaves a share of the budget for each round that's still to come.
     invariant runs.run.calls.size + round_budget * rounds_for(contenders.size) <= budget
 
+    // Either this is the first round, or that one is over.
+    invariant Runner.sample.calls.size >= 2 * pairs.size
+      or (Runner.sample.calls.size == 0
+        and contenders.size == pairs.size
+        and every at in 0..pairs.size { contenders[at] == at })
+
     runs_each = round_budget / (2 * contenders.size)
     var entrants = List<Entrant>()
     spec spent = runs.run.calls.size
+    spec sampled = Runner.sample.calls.size
     for at in contenders {
       invariant runs.run.calls.size == spent + 2 * runs_each * entrants.size
+      invariant Runner.sample.calls.size == sampled + 2 * entrants.size
 
       first = runner.sample(noisy, pairs[at].first, runs_each)
       second = runner.sample(noisy, pairs[at].second, runs_each)

@@ -5,6 +5,10 @@ import ./datasets { Limits, Neighbors, Pair }
 // The most positions of one dataset at which a record is removed or replaced.
 const most_positions = 100
 
+pub spec fn is_usable(dataset: [F64], neighbors: Neighbors, limits: Limits) -> Bool {
+  datasets.is_within(dataset, limits) and (dataset.size > 0 or neighbors is :add_or_remove)
+}
+
 // Returns pairs that have the dataset first, and a neighbor second. A pair may come up twice.
 pub fn pairs_from(dataset: [F64], neighbors: Neighbors, trials: [F64]) -> List<Pair> {
   claim every pair in result { identical(pair.first, dataset) }
@@ -14,14 +18,15 @@ pub fn pairs_from(dataset: [F64], neighbors: Neighbors, trials: [F64]) -> List<P
     }
   }
 
-  others = match neighbors {
+  claim if neighbors is :add_or_remove and trials.size > 0 { result.size > 0 }
+  claim if dataset.size > 0 and trials.size > 1 and datasets.are_distinct(trials) {
+    result.size > 0
+  }
+
+  match neighbors {
     :add_or_remove => removals(dataset) + additions(dataset, trials)
     :replace => replacements(dataset, trials)
   }
-
-  var pairs = List<Pair>()
-  for other in take others { pairs.push(Pair { first: dataset, second: other }) }
-  pairs
 }
 
 // Returns the most pairs that a dataset of this size gives, counting repeats.
@@ -32,35 +37,73 @@ pub fn most_pairs(size: Size, neighbors: Neighbors, trial_count: Size) -> i128 {
   }
 }
 
-fn removals(dataset: [F64]) -> List<List<F64>> {
-  positions(dataset).map(at => {
-    var records = copy dataset
-    _ = records.remove(at)
-    records
-  })
-}
-
-fn additions(dataset: [F64], trials: [F64]) -> List<List<F64>> {
-  var made = List<List<F64>>()
-  for at in [0, dataset.size] {
-    for added in trials { made.push(datasets.with_record(dataset, at, added)) }
-  }
-
-  made
-}
-
-fn replacements(dataset: [F64], trials: [F64]) -> List<List<F64>> {
-  var made = List<List<F64>>()
-  for at in positions(dataset) {
-    for record in trials {
-      if record == dataset[at] { continue }
-      var records = copy dataset
-      records[at] = record
-      made.push(records)
+fn removals(dataset: [F64]) -> List<Pair> {
+  claim every pair in result { identical(pair.first, dataset) }
+  claim every limits: Limits {
+    if datasets.is_within(dataset, limits) {
+      every pair in result { pair.is_fair(:add_or_remove, limits) }
     }
   }
 
-  made
+  var pairs = List<Pair>()
+  for at in positions(dataset) {
+    var records = copy dataset
+    _ = records.remove(at)
+    prove identical(dataset.without(at), records)
+    pairs.push(Pair { first: dataset, second: records })
+  }
+
+  pairs
+}
+
+fn additions(dataset: [F64], trials: [F64]) -> List<Pair> {
+  claim every pair in result { identical(pair.first, dataset) }
+  claim every limits: Limits {
+    if datasets.is_within(dataset, limits) and datasets.is_within(trials, limits) {
+      every pair in result { pair.is_fair(:add_or_remove, limits) }
+    }
+  }
+
+  claim result.size == 2 * trials.size
+
+  var pairs = List<Pair>()
+  for at in [0, dataset.size] {
+    for added in trials {
+      pairs.push(Pair { first: dataset, second: datasets.with_record(dataset, at, added) })
+    }
+  }
+
+  pairs
+}
+
+fn replacements(dataset: [F64], trials: [F64]) -> List<Pair> {
+  claim every pair in result { identical(pair.first, dataset) }
+  claim every limits: Limits {
+    if datasets.is_within(dataset, limits) and datasets.is_within(trials, limits) {
+      every pair in result { pair.is_fair(:replace, limits) }
+    }
+  }
+
+  claim if dataset.size > 0 and trials.size > 1 and trials[0] != trials[1] { result.size > 0 }
+
+  var pairs = List<Pair>()
+  for positions_done, at in positions(dataset) {
+    invariant if positions_done > 0 and trials.size > 1 and trials[0] != trials[1] {
+      pairs.size > 0
+    }
+
+    for trials_done, record in trials {
+      invariant pairs.size > 0 or every earlier in 0..trials_done { trials[earlier] == dataset[at] }
+
+      if record == dataset[at] { continue }
+      var records = copy dataset
+      records[at] = record
+      prove identical(dataset.without(at), records.without(at))
+      pairs.push(Pair { first: dataset, second: records })
+    }
+  }
+
+  pairs
 }
 
 // Returns the positions at which a record is removed or replaced. In a long dataset, they're spread
