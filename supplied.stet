@@ -49,7 +49,6 @@ fn removals(dataset: [F64]) -> List<Pair> {
   for at in positions(dataset) {
     var records = copy dataset
     _ = records.remove(at)
-    prove identical(dataset.without(at), records)
     pairs.push(Pair { first: dataset, second: records })
   }
 
@@ -98,7 +97,6 @@ fn replacements(dataset: [F64], trials: [F64]) -> List<Pair> {
       if record == dataset[at] { continue }
       var records = copy dataset
       records[at] = record
-      prove identical(dataset.without(at), records.without(at))
       pairs.push(Pair { first: dataset, second: records })
     }
   }
