@@ -149,9 +149,12 @@ pub fn audit<E>(
   claim every Runner.new returned made { made.seed == runs.first_draw(old rng).number }
   claim identical(rng, if Runner.new called { runs.first_draw(old rng).rest } else { old rng })
 
-  // The search aims at the caller's own claim, with the caller's own sizes, budget and confidence.
+  // The search aims at the caller's own claim, with the caller's own pairs, budget and confidence.
   claim before search.best_candidate(_, tried, budget, goal, _) {
-    identical(tried, plan_for(limits, options).pairs)
+    identical(
+      tried,
+      Plan.of(options.neighbors, limits, options.sizes, options.values, options.datasets).pairs,
+    )
       and budget == options.search_runs
       and goal.runs == options.confirming_runs
       and identical(goal.delta, claimed.delta)

@@ -22,6 +22,10 @@ pub fn Plan.of(
 
   claim are_sourced(result.pairs, result.sources, given)
 
+  claim if given.is_empty() {
+    identical(result.pairs, datasets.neighboring_pairs(neighbors, limits, sizes, values))
+  }
+
   // There's something to try whenever two datasets can differ.
   claim if (sizes.size > 0 or given.size > 0)
       and every dataset in given { supplied.is_usable(dataset, neighbors, limits) } {
