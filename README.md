@@ -1,6 +1,6 @@
 # noise_audit
 
-A Stet package that looks for evidence that a noisy statistic reveals more than its differential privacy claim allows. It makes up pairs of datasets that differ by one record, searches for a range of outputs that tells a pair apart, and then counts that range on fresh runs. You get a lower bound on epsilon, with the datasets and the counts behind it.
+A Stet package that looks for evidence that a noisy statistic reveals more than its differential privacy claim allows. It makes up pairs of datasets that differ by one record, adds any from your own data, searches for a range of outputs that tells a pair apart, and then counts that range on fresh runs. You get a lower bound on epsilon, with the datasets and the counts behind it.
 
 **An audit can show that a claim is wrong. It can never show that one is right.**
 
@@ -32,6 +32,7 @@ First dataset:  [0, 100 (9 times)]
                 127,974 of 250,000 fresh runs gave the event
 Second dataset: [0, 100 (8 times)]
                 17,402 of 250,000 fresh runs gave the event
+Tried:          120 pairs, with at least 2,083 runs on each dataset
 ```
 That takes about a fifth of a second in an optimized build. demo/main.stet audits a faulty function and its repair. Build it with `stet build demo/main.stet -o tmp/demo`.
 
@@ -47,34 +48,77 @@ That takes about a fifth of a second in an optimized build. demo/main.stet audit
 |-|-|-|
 | `neighbors` | `:add_or_remove` | Or `:replace`, if the dataset's size is public. |
 | `confidence` | 0.99 | A function that keeps its claim is accused in at most 1% of audits. |
-| `sizes` | `[1, 2, 10, 100]` | The sizes to try, of a pair's larger dataset. With `:add_or_remove`, size 1 gives your function an empty dataset. |
+| `sizes` | `[1, 2, 10, 100]` | The sizes to try, of a pair's larger dataset. With `:add_or_remove`, size 1 gives your function an empty dataset. It may be empty if you give `datasets`. |
 | `search_runs` | 2,000,000 | The most calls to spend on choosing a pair and a range. |
 | `confirming_runs` | 250,000 | The fresh calls on each of the two chosen datasets. |
-| `memory_limit` | 8,000,000,000 | An audit is refused if it might need more bytes than this. It counts 700 for each record of each size, and 32 for each search run. |
+| `memory_limit` | 8,000,000,000 | An audit is refused if it might need more bytes than this. It counts 700 for each record of each size, and 32 for each search run. Each pair that `values` or `datasets` might add counts 400, and 16 for each record. |
+| `values` | `[]` | More values to try as the record that differs. |
+| `datasets` | `[]` | Your own datasets, to try against their neighbors. |
 
-A `Report` has the `verdict` (`:violation` or `:no_violation_found`), `lower_bound`, `confidence`, `claimed`, `pair` (`first` and `second`), `event` (`:range(low, high)` or `:not_a_number`) and `counts` (`runs`, `first_hits` and `second_hits`). Its `detection_limit` is the highest bound that so many runs could give, about 10.8 by default.
+A `Report` has the `verdict` (`:violation` or `:no_violation_found`), `lower_bound`, `confidence`, `claimed`, `pair` (`first` and `second`), `event` (`:range(low, high)` or `:not_a_number`) and `counts` (`runs`, `first_hits` and `second_hits`). Its `detection_limit` is the highest bound that so many runs could give, about 10.8 by default. `pairs_tried` counts the pairs that were searched, and `runs_each` the runs on each side of each in the search's first round. `source` is the position of your earliest dataset that gave the reported pair, or none.
 
 **An audit that no function could fail is refused.** If the detection limit would be at most your epsilon, `audit` fails with `SettingError.too_few_confirming_runs`, which holds the fewest `confirming_runs` that would be accepted, and the detection limit of those that you asked for. An epsilon of 12 takes 862,330. If it would take more than 10^12, the error is `SettingError.too_large_to_test`. To measure a leak without the runs to judge your claim, claim an epsilon of 0, and read the report's `lower_bound`.
+
+## Your own values and datasets
+By default, the record that differs is only ever at a limit or halfway. So this count, which has no noise at all, gets a bound of 0. Give the audit an age that it counts, and it's caught.
+
+```stet
+import privacy/noise_audit { Limits, Options, Privacy, audit }
+import random { Rng }
+
+fn young_adults(ages: [F64], edit _rng: Rng) -> F64 { F64(ages.count(age => 18.0 <= age <= 25.0)) }
+
+fn main() {
+  var rng = random.new(2027)
+  limits = Limits { low: 0.0, high: 100.0, whole_numbers: true }
+  options = Options { values: [20.0] }
+  Console.print("{audit(young_adults, Privacy { epsilon: 1.0 }, limits, edit rng, options)}")
+}
+```
+```text
+Violation: the confidence bound exceeds the claim.
+Claimed:        epsilon = 1, delta = 0
+Lower bound:    epsilon >= 10.761, with confidence 0.99
+Event:          output <= 0
+First dataset:  []
+                250,000 of 250,000 fresh runs gave the event
+Second dataset: [20]
+                0 of 250,000 fresh runs gave the event
+Tried:          163 pairs, with at least 1,533 runs on each dataset
+```
+The *trial values* are your `values`, the two limits and the value halfway. In the made-up pairs, the record that differs is each of them in turn, or with `:replace`, each two of them.
+
+Each of your `datasets` is paired with its neighbors. With `:add_or_remove`, a neighbor has one record removed, or a trial value added at the start or the end. With `:replace`, it has one record replaced by a different trial value. Up to 100 records, every position is used. Above that, 100 are, spread evenly from the lowest record to the highest. A pair that comes up twice is tried once. The report's text names such a pair, as in `datasets[0]` and `datasets[0] without 20 at position 1`, and its `pair` holds both datasets whole.
+
+A value or a record that your limits don't allow is refused with `SettingError.bad_value(at)` or `bad_record(dataset, at)`, and an empty dataset with `:replace` gets `empty_dataset(dataset)`. Positions count from 0. Too many values or too long a dataset gets `too_much_memory`.
+
+These options can still miss a leak:
+- **At a value that you didn't list.** The ages 17 and 26 wouldn't catch the count above.
+- **That depends on the other records.** `values` only changes the record that differs. A leak that takes five people aged 20, or a percentile at its edge, needs a dataset that's one record from showing it.
+- **At a position that isn't used.** A record is only added at an end, and a long dataset's one odd record may be passed over.
+- **Among too many pairs.** They all share `search_runs`, so a faint leak can drop out in the first round. If `runs_each` is small, raise `search_runs`. With `:replace`, the pairs grow with the square of the values.
 
 ## Reading the result
 The bound is `ln((p - delta) / q)`, or 0 if that's less. Here p is a lower limit on the event's chance on the first dataset, and q is an upper limit on its chance on the second. Both are exact (Clopper-Pearson), and each takes half of the risk.
 
 - **The calls have to be independent.** A function that caches answers or uses up a budget needs a new instance for each call.
 - **The confidence is for one audit.** Trying seeds until one gives a violation will accuse a sound function in the end. To make 20 audits with a 1% risk in all, give each a confidence of 0.9995.
-- **It can miss leaks:** those too rare for the runs, those that need a dataset that it doesn't make up, and those that no single range shows, such as a pattern in a float's last bits.
+- **It can miss leaks:** those too rare for the runs, those that need a dataset that it doesn't try, and those that no single range shows, such as a pattern in a float's last bits.
 - **The bound can be well short of the truth,** so a small excess can go unseen. For a vote whose true epsilon is 1, it's typically 0.8, where a range chosen by hand gives 0.9. So a vote that claims 1 and leaks 1.2 was caught in 6 audits of 20, and in all 20 with ten times the `search_runs`.
 
 ## What's proved, and what's tested
 Proved, for any settings and any function, including one that fails or keeps state:
-- Every pair that's searched or reported differs by exactly one record under the definition that you chose. Your function never gets a record outside your limits.
+- Every pair that's searched or reported differs by exactly one record under the definition that you chose. Your function never gets a record outside your limits. That's so whatever `values` and `datasets` you give.
+- Every pair from a dataset of yours has that dataset on one side, bit for bit, and a report's pair has its `source` on one side.
+- The search's first round gives `runs_each` runs to both sides of each of the `pairs_tried` pairs.
 - Your function is called as many times as there are runs, and always on the whole of one of those pairs' datasets.
 - A run makes one call, on its own dataset, with the random stream that has the run's number. No two runs of an audit have the same number.
 - Each output that goes into one of the search's samples, or is counted, is the one that your function just gave for that run's own dataset and stream, whatever the dataset's size or the output.
 - The streams' seed is the next number from your generator, which moves on by just that one. A refused audit leaves it alone.
-- The search is given your sizes, your delta, your confidence and your number of confirming runs, and a finished audit has kept to `search_runs`. The search ends before confirming starts, and only the pair and the event that it chose are confirmed, once.
+- The search is given the pairs that were listed for your sizes, values and datasets, your delta, your confidence and your number of confirming runs, and a finished audit has kept to `search_runs`. The search ends before confirming starts, and only the pair and the event that it chose are confirmed, once.
 - The report's counts are of those confirming runs alone, on its own datasets and event. Its bound comes from those counts, and its detection limit from a perfect split of as many runs, both with your delta and confidence.
 - The verdict is a violation exactly when the bound exceeds your epsilon, and the report's text then begins "Violation:". Otherwise it begins "No violation found. This is not proof that the claim holds."
-- Bad settings are refused before any run. Good ones fail only if your function does.
+- Bad settings are refused before any run, and so is a value or a record that your limits don't allow. Good settings fail only if your function does.
 - A report's detection limit is always above your epsilon. The confirming runs that a refusal names are accepted with your other settings, and one fewer isn't. A claim is only called too large to test if 10^12 runs would be refused too.
 
 Where those proofs stop:
@@ -90,4 +134,5 @@ Only tested:
 - **That no smaller number of runs than a refusal names would do.** That's so if the detection limit never falls as the runs grow, which test/fewest_runs.stet tries up to 10^12.
 - **That the search finds leaks,** on the 15 mechanisms that it was tuned on and 13 that it wasn't. Nine of the 13 get 90% of the bound that a range chosen by hand would. The other four have targets of 70% to 85%, and test/held_out_mechanisms.stet says why. The scripts try three seeds, and slow/many_seeds.sh tries 100. In those 2,800 audits, no bound was above the truth, and three were under their target. test/faint_leaks.stet tries a leak that's too faint for the search's first round, and test/large_datasets.stet tries sums of 1,000 records.
 - **That a leak with no noise gets the detection limit,** however few the search runs, so that some function really does fail each audit that's accepted. Also that at any confidence a rare leak doesn't hide a common one.
-- **The rest:** which datasets are made up, the defaults, which error a bad setting gets, the errors' text, and the report's text after its opening words.
+- **That all of your pairs are listed, that none is listed twice, and that `source` is the earliest.** Short datasets are compared with a slow model, and the positions in long ones with their ranks. test/own_inputs.stet has four noisy audits that need your values or datasets, and test/many_values.stet has up to 100,000 values.
+- **The rest:** which datasets are made up, the defaults, that too much memory is refused before any pair is built, which error a bad setting gets, the errors' text, and the report's text after its opening words.
