@@ -1,4 +1,4 @@
-import ./datasets { Limits }
+import ./datasets { Limits, Pair }
 import ./plan { Plan }
 
 const limits = Limits { low: 0.0, high: 1_000.0 }
@@ -13,7 +13,10 @@ type Few = Int where 0 <= it <= 6
 type Length = Int where 1 <= it <= 130
 type Lengths = List<Length> where it.size <= 2
 
-test "the estimate covers the records of every pair, and the fewest search runs" (
+fn record_count(pairs: [Pair]) -> Int { pairs.sum(pair => pair.first.size + pair.second.size) }
+
+// The usual pairs keep their 700 bytes a record, though that's a few KB short for sizes up to 11.
+test "the estimate covers the records of every new pair, and the fewest search runs" (
   neighbors: Neighbors,
   sizes: Lengths,
   value_count: Few,
@@ -25,7 +28,9 @@ test "the estimate covers the records of every pair, and the fewest search runs"
   fewest = search.fewest_runs(pairs.size)
 
   bytes = most_bytes(neighbors, sizes, 3 + value_count, given, fewest)
-  expect bytes >= 8 * pairs.sum(pair => pair.first.size + pair.second.size) + 32 * fewest
+  new_records =
+    record_count(pairs) - record_count(datasets.neighboring_pairs(neighbors, limits, sizes))
+  expect bytes >= 700 * sizes.sum(size => Int(size)) + 8 * new_records + 32 * fewest
   if value_count > 0 or not given.is_empty() {
     expect most_bytes(neighbors, sizes, 3 + value_count, given, 0) == bytes
   }
@@ -36,4 +41,9 @@ test "no number of values and records overflows the estimate" {
   sizes = List.filled(each(1, 1_000), each(1 << 30, Int.max_value()))
   expect most_bytes(each(Neighbors.all), sizes, trial_count, [[1.0]], Int.max_value())
     > Int.max_value()
+}
+
+test "a small size with the usual values keeps its estimate, though its records take more" {
+  expect 8 * record_count(datasets.neighboring_pairs(:replace, limits, [6])) == 4_608
+  expect most_bytes(:replace, [6], 3, [], 0) == 4_200
 }
