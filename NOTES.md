@@ -1,22 +1,24 @@
 # Notes
 
 ## Open questions about the spec
-- With neither `values` nor `datasets`, a refusal can name a `search_runs` that's then refused for memory, if `memory_limit` is tight. Rule 10 was written about `confirming_runs`, and those errors had to stay as they were. Should that audit be refused for memory at once, as one with more pairs is?
+None.
 
 ## Rules that must always hold
 1. The two datasets that my function is tried on differ by exactly one record, under the definition that I chose, whatever I supply.
 2. My function never gets a record outside the value limits that I gave.
-3. A run that helped to choose the output range is never counted to confirm it.
+3. A run that helped to choose the output range is never counted to confirm it, even by a recheck that's given the audit's seed.
 4. I'm told of a violation only if the confidence bound exceeds my claim.
 5. The bound is above my function's true leakage no more often than the confidence allows.
 6. Finding no violation is never called proof.
 7. The datasets, the range and the counts in a report are the ones that its bound came from.
-8. An audit takes one number from my generator, so the next audit doesn't repeat its runs. It takes none if a setting is refused.
-9. If I get a report, some function could have failed that audit.
-10. The number of runs that a refusal names is accepted, and one fewer isn't.
+8. An audit or a recheck takes one number from my generator, so the next one doesn't repeat its runs. It takes none if a setting is refused.
+9. If I get a report, some function could have failed that audit or recheck.
+10. The number of confirming runs that a refusal names is accepted, and one fewer isn't.
 11. My function's runs are counted as they happened, whatever the dataset's size or the output.
 12. Every pair from a dataset of mine has that dataset on one side, exactly as I gave it.
 13. Every pair that the report counts was run, at least as often as it says.
+14. A recheck tries exactly the report's two datasets and its range.
+15. A recheck's counts, bound, detection limit and verdict come from its own runs alone. It keeps the report's claim, confidence, pair, event and source.
 
 ## Other rules that a user would notice
 - Outputs and records are compared as numbers, so 0 and -0 are the same, and all NaNs are one output. A whole-number record of 0 may be given as -0, if the low limit is negative.
@@ -27,9 +29,10 @@
 - If the two datasets of a pair are both mine, its source is the earliest that has the other as a neighbor.
 - The memory check counts a pair each time that it might come up, since repeats are only found as the pairs are built. If `values` or `datasets` add pairs, it counts at least the search runs that all the pairs might need.
 - With `:replace`, limits that allow only one value are refused, since no two datasets could differ.
-- `search_runs` has to give each dataset one run in the search's first round. The error says how many that takes.
+- `search_runs` has to give each dataset one run in the search's first round. The error says how many that takes. That many may still be refused for memory.
 - An audit is only refused as one that no function could fail if every other setting is good. A setting that's bad in another way gets its own error.
 - That refusal's text rounds the detection limit down to three places.
 - 10^12 only limits the number of confirming runs that a refusal names. A caller who asks for more is accepted, if those could refute the claim.
+- A recheck makes all its runs on the first dataset, and then those on the second. It isn't checked against `memory_limit`, since it keeps no outputs.
 - The report's text rounds a bound down to three places, unless that would hide that it exceeds the claim.
 - The report's text says "1 pair" and "1 run", and writes a position with no commas.
