@@ -210,7 +210,7 @@ pub fn audit<E>(
   if options.search_runs < fewest { fail SettingError.too_few_search_runs(fewest) }
 
   // This comes last, so that an audit with the runs that it names is accepted.
-  check_refutable(claimed, options)
+  check_refutable(claimed, options.confidence, options.confirming_runs)
   prove are_usable(claimed, limits, options)
   prove every pair in pairs { pair.is_fair(options.neighbors, limits) }
   prove every pair in pairs {
@@ -237,6 +237,26 @@ pub fn audit<E>(
   }
 
   report.judge(claimed, options.confidence, chosen.pair, chosen.event, counts, searched)
+}
+
+// Runs `noisy` afresh on an earlier report's two datasets, with no search, and judges the same
+// claim by how often it gives the same event. Finding nothing speaks only for that pair and event.
+//
+// `noisy` needn't be the function that was audited. It gets `confirming_runs` calls on each
+// dataset, or by default as many as the report had. If it fails, the recheck stops with its
+// failure.
+pub fn recheck<E>(
+  noisy: fn([F64], edit Rng) -> F64 fails E,
+  earlier: Report,
+  edit rng: Rng,
+  confirming_runs: Int? = none,
+) -> Report fails SettingError | E {
+  runs_each = confirming_runs else earlier.counts.runs
+  if runs_each < 1 { fail SettingError.confirming_runs }
+  check_refutable(earlier.claimed, earlier.confidence, runs_each)
+
+  var runner = Runner.new(edit rng)
+  report.judge_again(earlier, runner.count(noisy, earlier.pair, earlier.event, runs_each))
 }
 
 spec fn are_usable(claimed: Privacy, limits: Limits, options: Options) -> Bool {
@@ -307,9 +327,8 @@ fn plan_for(limits: Limits, options: Options) -> Plan {
 }
 
 // Refuses an audit that no function could fail, since its verdict would look like a pass.
-fn check_refutable(claimed: Privacy, options: Options) fails SettingError {
+fn check_refutable(claimed: Privacy, confidence: F64, runs: Int) fails SettingError {
   Privacy { epsilon, delta } = claimed
-  (runs, confidence) = (options.confirming_runs, options.confidence)
   if leakage.can_refute(runs, epsilon, delta, confidence) { return }
 
   fewest = leakage.fewest_runs_to_refute(epsilon, delta, confidence) else fail :too_large_to_test

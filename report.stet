@@ -23,6 +23,7 @@ pub type Report {
   pub readonly event: Event,
   pub readonly counts: Counts,
   // The pairs that were searched, and the runs on each side of each in the search's first round.
+  // A recheck has just its one pair, and its own runs.
   pub readonly pairs_tried: Int,
   pub readonly runs_each: Int,
   // The position of the caller's earliest dataset that gave the pair, if any did.
@@ -82,6 +83,18 @@ pub fn judge(
     source,
     is_swapped,
   }
+}
+
+// Judges an earlier report's claim by new counts of its pair and event, and not the old ones.
+pub fn judge_again(earlier: Report, counts: Counts) -> Report {
+  searched = Searched {
+    pairs_tried: 1,
+    runs_each: counts.runs,
+    source: earlier.source,
+    is_swapped: earlier.is_swapped,
+  }
+
+  judge(earlier.claimed, earlier.confidence, earlier.pair, earlier.event, counts, searched)
 }
 
 pub Report is Shown {
