@@ -33,6 +33,7 @@ None.
 - An audit is only refused as one that no function could fail if every other setting is good. A setting that's bad in another way gets its own error.
 - That refusal's text rounds the detection limit down to three places.
 - 10^12 only limits the number of confirming runs that a refusal names. A caller who asks for more is accepted, if those could refute the claim.
+- Two rechecks from the same seed get the same random numbers, even if one is of the other's report.
 - A recheck makes all its runs on the first dataset, and then those on the second. It isn't checked against `memory_limit`, since it keeps no outputs.
 - The report's text rounds a bound down to three places, unless that would hide that it exceeds the claim.
 - The report's text says "1 pair" and "1 run", and writes a position with no commas.

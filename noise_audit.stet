@@ -255,7 +255,7 @@ pub fn recheck<E>(
   if runs_each < 1 { fail SettingError.confirming_runs }
   check_refutable(earlier.claimed, earlier.confidence, runs_each)
 
-  var runner = Runner.new(edit rng)
+  var runner = Runner.for_recheck(edit rng)
   report.judge_again(earlier, runner.count(noisy, earlier.pair, earlier.event, runs_each))
 }
 

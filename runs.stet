@@ -8,10 +8,19 @@ import ./datasets { Pair }
 import ./events { Event }
 import ./leakage { Counts }
 
+// An audit numbers its runs from 0, and a recheck from here. Otherwise a recheck with the audit's
+// seed would count the very runs that chose its event. `random.stream` only keeps numbers apart if
+// they differ by less than 2^62, so each gets half of that.
+pub const first_recheck_number = 1 << 61
+
 // A copy would repeat the numbers of the original.
 pub unique type Runner { pub readonly seed: u64, pub readonly next_number: Int }
 
 pub fn Runner.new(edit rng: Rng) -> Runner { Runner { seed: rng.next(), next_number: 0 } }
+
+pub fn Runner.for_recheck(edit rng: Rng) -> Runner {
+  Runner { seed: rng.next(), next_number: first_recheck_number }
+}
 
 // A generator's next number, and the generator once it has given that.
 pub spec data Draw { number: u64, rest: Rng }

@@ -171,3 +171,21 @@ test "the function's failure stops a recheck, which has taken one random number"
 
   expect calls == 10 and rng.next() == expected.next()
 }
+
+// A program that makes its generator again, from the same seed, is easy to write.
+test "a recheck repeats none of the audit's runs, even with the audit's seed" {
+  var rng = random.new(1), draws = List<u64>()
+  found = audit((records, edit noise) => {
+    draws.push(noise.next())
+    records.sum()
+  }, claimed, unit, edit rng, small)
+
+  audit_runs = draws.size
+  rng = random.new(1)
+  _ = recheck((records, edit noise) => {
+    draws.push(noise.next())
+    records.sum()
+  }, found, edit rng)
+
+  expect Set.of(draws).size == audit_runs + 2 * 1_000
+}
