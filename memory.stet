@@ -23,6 +23,7 @@ pub fn most_bytes(
   search_runs: Int,
 ) -> i128 {
   require sizes.all(size => size >= 1)
+  claim result >= bytes_per_search_run * search_runs
 
   changes = datasets.change_count(neighbors, trial_count)
   new_changes = max(changes - usual_changes, 0)

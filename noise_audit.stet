@@ -124,7 +124,7 @@ pub fn audit<E>(
     are_usable(claimed, limits, Options { ..options, confirming_runs: fewest })
       and not are_usable(claimed, limits, Options { ..options, confirming_runs: fewest - 1 })
       and fewest <= 1_000_000_000_000
-      and identical(limit, perfect_bound(claimed, options))
+      and identical(limit, perfect_bound(claimed, options.confidence, options.confirming_runs))
   }
 
   claim if fails SettingError.too_large_to_test {
@@ -164,6 +164,9 @@ pub fn audit<E>(
   claim if succeeds {
     runs.run.calls.size <= options.search_runs + 2 * options.confirming_runs
   }
+
+  // The search never gets as far as a recheck's streams, since no memory could hold so many runs.
+  claim before search.best_candidate(_, _, budget, _, _) { budget <= runs.first_recheck_number }
 
   // The search is over before confirming starts, and only what it chose is confirmed, once.
   claim Runner.count.calls.size <= 1
@@ -251,12 +254,73 @@ pub fn recheck<E>(
   edit rng: Rng,
   confirming_runs: Int? = none,
 ) -> Report fails SettingError | E {
+  spec asked = confirming_runs else earlier.counts.runs
+
+  // Too few runs are refused before any is made. Enough give a report, unless the function fails.
+  claim if are_enough(asked, earlier) {
+    fails == (runs.run failed _)
+  } else {
+    fails and runs.run never called
+  }
+
+  claim if succeeds { result.detection_limit > earlier.claimed.epsilon }
+
+  // The runs that a refusal names are accepted, and one fewer isn't.
+  claim if fails SettingError.too_few_confirming_runs(fewest, _) {
+    are_enough(fewest, earlier) and not are_enough(fewest - 1, earlier)
+  }
+
+  // The only runs are those that were asked for, on each of the report's datasets in turn.
+  claim before runs.run(_, dataset, _, _) {
+    identical(
+      dataset,
+      if runs.run.calls.size < asked { earlier.pair.first } else { earlier.pair.second },
+    )
+  }
+
+  claim if succeeds { runs.run.calls.size == 2 * asked }
+
+  // The counts are of those runs alone, and of the report's event.
+  claim if succeeds {
+    result.counts.runs == asked
+      and result.counts.first_hits == runs.hits_among(runs.run.calls[..asked], earlier.event)
+      and result.counts.second_hits == runs.hits_among(runs.run.calls[asked..], earlier.event)
+  }
+
+  claim if succeeds {
+    identical(result.claimed, earlier.claimed)
+      and identical(result.confidence, earlier.confidence)
+      and identical(result.pair, earlier.pair)
+      and identical(result.event, earlier.event)
+      and result.source == earlier.source
+      and result.pairs_tried == 1
+      and result.runs_each == asked
+  }
+
+  // Each run has its own stream, which no search uses. Their seed is all that's taken from `rng`.
+  claim before runs.run(_, _, seed, number) {
+    number == runs.first_recheck_number + runs.run.calls.size
+      and any Runner.for_recheck returned made { seed == made.seed }
+  }
+
+  claim every Runner.for_recheck returned made { made.seed == runs.first_draw(old rng).number }
+  claim identical(
+    rng,
+    if are_enough(asked, earlier) { runs.first_draw(old rng).rest } else { old rng },
+  )
+
   runs_each = confirming_runs else earlier.counts.runs
   if runs_each < 1 { fail SettingError.confirming_runs }
   check_refutable(earlier.claimed, earlier.confidence, runs_each)
 
   var runner = Runner.for_recheck(edit rng)
   report.judge_again(earlier, runner.count(noisy, earlier.pair, earlier.event, runs_each))
+}
+
+// Whether a perfect split of this many runs would refute the report's claim.
+spec fn are_enough(runs: Int, earlier: Report) -> Bool {
+  0 < runs <= Int.max_value()
+    and perfect_bound(earlier.claimed, earlier.confidence, runs) > earlier.claimed.epsilon
 }
 
 spec fn are_usable(claimed: Privacy, limits: Limits, options: Options) -> Bool {
@@ -272,7 +336,7 @@ spec fn are_usable(claimed: Privacy, limits: Limits, options: Options) -> Bool {
     and (every size in options.sizes { size > 0 })
     and are_records_usable(limits, options)
     and options.confirming_runs > 0
-    and perfect_bound(claimed, options) > claimed.epsilon
+    and perfect_bound(claimed, options.confidence, options.confirming_runs) > claimed.epsilon
     and most_bytes(limits, options) <= options.memory_limit
     and options.search_runs >= search.fewest_runs(plan_for(limits, options).pairs.size)
 }
@@ -283,12 +347,11 @@ spec fn are_records_usable(limits: Limits, options: Options) -> Bool {
 }
 
 // The bound of a function that gives the event in every run on one dataset, and none on the other.
-spec fn perfect_bound(claimed: Privacy, options: Options) -> F64 {
-  require options.confirming_runs > 0, 0.0 <= claimed.delta < 1.0, 0.0 < options.confidence < 1.0
+spec fn perfect_bound(claimed: Privacy, confidence: F64, runs: Int) -> F64 {
+  require 0 < runs <= Int.max_value(), 0.0 <= claimed.delta < 1.0, 0.0 < confidence < 1.0
 
-  runs = options.confirming_runs
   counts = Counts { runs, first_hits: runs, second_hits: 0 }
-  leakage.lower_bound(counts, claimed.delta, options.confidence)
+  leakage.lower_bound(counts, claimed.delta, confidence)
 }
 
 // Each test is written so that NaN fails it.

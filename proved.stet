@@ -73,6 +73,18 @@ pub fn audit_any_function(
   noise_audit.audit(any_function, claimed, limits, edit rng, options)
 }
 
+// Likewise for `recheck`.
+pub fn recheck_any_function(earlier: Report, edit rng: Rng, confirming_runs: Int?) -> Report {
+  claim Audited.call.calls.size == runs.run.calls.size
+  claim before Audited.call(records, _) {
+    identical(records, earlier.pair.first) or identical(records, earlier.pair.second)
+  }
+
+  claim before Event.has(_, output) { is_from_latest_run(output) }
+
+  noise_audit.recheck(any_function, earlier, edit rng, confirming_runs)
+}
+
 // Whether the function has just given this output, for the latest run's own dataset and stream.
 spec fn is_from_latest_run(output: F64) -> Bool {
   last runs.run(_, dataset, seed, number) returned _

@@ -15,7 +15,7 @@ fn recheck_sum(scale: F64, earlier: Report, edit rng: Rng, runs: Int? = none) ->
   recheck((records, edit noise) => noisy_sum(records, scale, edit noise), earlier, edit rng, runs)
 }
 
-fn try_same_function(found: Report, take rng: Rng) {
+fn try_same_function(found: Report, edit rng: Rng) {
   var on_first = 0, on_second = 0
   again = recheck((records, edit noise) => {
     if records == found.pair.first {
@@ -39,7 +39,7 @@ fn try_same_function(found: Report, take rng: Rng) {
 }
 
 // The true epsilon is 100 / scale, so a scale of 98 only just breaks the claim.
-fn try_repairs(found: Report, take rng: Rng) {
+fn try_repairs(found: Report, edit rng: Rng) {
   repaired = recheck_sum(100.0, found, edit rng)
   Console.print("{repaired}\n")
   confirm(repaired.verdict is :no_violation_found, "the repair isn't accused")
@@ -93,9 +93,10 @@ fn main() {
     edit rng,
   )
 
-  // Each gets its own copy of the generator, as the audit left it.
-  try_same_function(found, rng)
-  try_repairs(found, rng)
+  // Each gets the generator as the audit left it.
+  var twin = copy rng
+  try_same_function(found, edit rng)
+  try_repairs(found, edit twin)
   try_seeds(found)
   count_false_alarms()
 }
