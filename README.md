@@ -98,16 +98,50 @@ These options can still miss a leak:
 - **At a position that isn't used.** A record is only added at an end, and a long dataset's one odd record may be passed over.
 - **Among too many pairs.** They all share `search_runs`, so a faint leak can drop out in the first round. If `runs_each` is small, raise `search_runs`. With `:replace`, the pairs grow with the square of the values.
 
+## Rechecking a report
+`recheck` tries a function on the very pair and range of a report, with no search. Here the sum from the first example is caught, repaired and rechecked.
+
+```stet
+import privacy/noise_audit { Limits, Privacy, audit, recheck }
+import random { Rng }
+
+fn laplace(edit rng: Rng) -> F64 { (1.0 - rng.float()).ln() - (1.0 - rng.float()).ln() }
+fn noisy_sum(records: [F64], edit rng: Rng) -> F64 { records.sum() + 50.0 * laplace(edit rng) }
+fn repaired_sum(records: [F64], edit rng: Rng) -> F64 { records.sum() + 100.0 * laplace(edit rng) }
+
+fn main() {
+  var rng = random.new(2027)
+  caught = audit(noisy_sum, Privacy { epsilon: 1.0 }, Limits { low: 0.0, high: 100.0 }, edit rng)
+  Console.print("{recheck(repaired_sum, caught, edit rng)}")
+}
+```
+```text
+No violation found. This is not proof that the claim holds.
+Claimed:        epsilon = 1, delta = 0
+Lower bound:    epsilon >= 0.985, with confidence 0.99
+Event:          output >= 898.7648871029678
+First dataset:  [0, 100 (9 times)]
+                126,292 of 250,000 fresh runs gave the event
+Second dataset: [0, 100 (8 times)]
+                46,404 of 250,000 fresh runs gave the event
+Tried:          1 pair, with at least 250,000 runs on each dataset
+```
+**Finding nothing there speaks only for that pair and that range,** with the pair in that order. A repair may have just moved the leak, so audit it in full too.
+
+The function is called as many times on each dataset as the report's confirming runs. When a bound lands just under your claim, ask for more, as in `recheck(repaired_sum, caught, edit rng, 4_000_000)`. That many would catch a scale of 98, with a bound of 1.016. A number under 1, or too small to refute the claim, gets the `SettingError` that an audit gives for that many `confirming_runs`.
+
+Any report can be rechecked, including a recheck's. The new one has the same `claimed`, `confidence`, `pair`, `event` and `source`. Its counts, bound, detection limit and verdict come from its own runs alone. `pairs_tried` is 1, and `runs_each` is the number of runs. A recheck takes one number from your generator, so a seed repeats it. Even with the audit's seed, it doesn't repeat the runs that chose the range.
+
 ## Reading the result
 The bound is `ln((p - delta) / q)`, or 0 if that's less. Here p is a lower limit on the event's chance on the first dataset, and q is an upper limit on its chance on the second. Both are exact (Clopper-Pearson), and each takes half of the risk.
 
 - **The calls have to be independent.** A function that caches answers or uses up a budget needs a new instance for each call.
-- **The confidence is for one audit.** Trying seeds until one gives a violation will accuse a sound function in the end. To make 20 audits with a 1% risk in all, give each a confidence of 0.9995.
+- **The confidence is for one audit or recheck.** Trying seeds, or rechecking, until one gives a violation will accuse a sound function in the end. To make 20 audits with a 1% risk in all, give each a confidence of 0.9995.
 - **It can miss leaks:** those too rare for the runs, those that need a dataset that it doesn't try, and those that no single range shows, such as a pattern in a float's last bits.
 - **The bound can be well short of the truth,** so a small excess can go unseen. For a vote whose true epsilon is 1, it's typically 0.8, where a range chosen by hand gives 0.9. So a vote that claims 1 and leaks 1.2 was caught in 6 audits of 20, and in all 20 with ten times the `search_runs`.
 
 ## What's proved, and what's tested
-Proved, for any settings and any function, including one that fails or keeps state:
+Proved of an audit, for any settings and any function, including one that fails or keeps state:
 - Every pair that's searched or reported differs by exactly one record under the definition that you chose. Your function never gets a record outside your limits. That's so whatever `values` and `datasets` you give.
 - Every pair from a dataset of yours has that dataset on one side, bit for bit, and a report's pair has its `source` on one side.
 - The search's first round gives `runs_each` runs to both sides of each of the `pairs_tried` pairs.
@@ -120,6 +154,12 @@ Proved, for any settings and any function, including one that fails or keeps sta
 - The verdict is a violation exactly when the bound exceeds your epsilon, and the report's text then begins "Violation:". Otherwise it begins "No violation found. This is not proof that the claim holds."
 - Bad settings are refused before any run, and so is a value or a record that your limits don't allow. Good settings fail only if your function does.
 - A report's detection limit is always above your epsilon. The confirming runs that a refusal names are accepted with your other settings, and one fewer isn't. A claim is only called too large to test if 10^12 runs would be refused too.
+
+Proved of a recheck, for any report and any function:
+- Your function is only called on the report's two datasets, bit for bit. A finished recheck has made just the runs that you asked for on each, and its counts are of those runs' outputs in the report's range.
+- The new report keeps the claim, confidence, pair, event and source, and says that it tried 1 pair with that many runs. Its bound, detection limit and verdict come from its counts, as an audit's do.
+- Too few runs to refute the claim are refused before any run, and leave your generator alone. Enough fail only if your function does, and take just one number, which is the streams' seed. The runs that a refusal names are accepted, and one fewer isn't.
+- No two of its runs have the same stream number, and none has a number that any report's search used.
 
 Where those proofs stop:
 - They don't rule out a panic, or running out of time or memory. Indexes and arithmetic that the compiler didn't prove safe are checked at run time.
@@ -135,4 +175,5 @@ Only tested:
 - **That the search finds leaks,** on the 15 mechanisms that it was tuned on and 13 that it wasn't. Nine of the 13 get 90% of the bound that a range chosen by hand would. The other four have targets of 70% to 85%, and test/held_out_mechanisms.stet says why. The scripts try three seeds, and slow/many_seeds.sh tries 100. In those 2,800 audits, no bound was above the truth, and three were under their target. test/faint_leaks.stet tries a leak that's too faint for the search's first round, and test/large_datasets.stet tries sums of 1,000 records.
 - **That a leak with no noise gets the detection limit,** however few the search runs, so that some function really does fail each audit that's accepted. Also that at any confidence a rare leak doesn't hide a common one.
 - **That all of your pairs are listed, that none is listed twice, and that `source` is the earliest.** Short datasets are compared with a slow model, and the positions in long ones with their ranks. test/own_inputs.stet has four noisy audits that need your values or datasets, and test/many_values.stet has up to 100,000 values.
+- **That a recheck gets the same error as an audit, stops at your function's first failure, and names your datasets as the audit did.** test/rechecks.stet also rechecks the sum above, and counts false alarms over 2,000 rechecks that reuse their audit's seed, where 1.3% were seen and 20% is allowed.
 - **The rest:** which datasets are made up, the defaults, that too much memory is refused before any pair is built, which error a bad setting gets, the errors' text, and the report's text after its opening words.

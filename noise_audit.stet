@@ -4,7 +4,8 @@
 //     report = audit(noisy_sum, Privacy { epsilon: 1.0 }, Limits { low: 0.0, high: 100.0 }, edit rng)
 //     if report.verdict is :violation { Console.print("{report}") }
 //
-// An audit can show that a claim is wrong. It can never show that one is right.
+// An audit can show that a claim is wrong. It can never show that one is right. `recheck` tries
+// a repair, or more runs, on the pair and the range that an audit reported.
 
 pub module
 
