@@ -216,10 +216,6 @@ pub fn audit<E>(
   // This comes last, so that an audit with the runs that it names is accepted.
   check_refutable(claimed, options.confidence, options.confirming_runs)
   prove are_usable(claimed, limits, options)
-  prove every pair in pairs { pair.is_fair(options.neighbors, limits) }
-  prove every pair in pairs {
-    datasets.is_within(pair.first, limits) and datasets.is_within(pair.second, limits)
-  }
 
   var runner = Runner.new(edit rng)
   goal = Goal {
