@@ -141,36 +141,42 @@ The bound is `ln((p - delta) / q)`, or 0 if that's less. Here p is a lower limit
 - **The bound can be well short of the truth,** so a small excess can go unseen. For a vote whose true epsilon is 1, it's typically 0.8, where a range chosen by hand gives 0.9. So a vote that claims 1 and leaks 1.2 was caught in 6 audits of 20, and in all 20 with ten times the `search_runs`.
 
 ## What's proved, and what's tested
-Proved of an audit, for any settings and any function, including one that fails or keeps state:
-- Every pair that's searched or reported differs by exactly one record under the definition that you chose. Your function never gets a record outside your limits. That's so whatever `values` and `datasets` you give.
-- Every pair from a dataset of yours has that dataset on one side, bit for bit, and a report's pair has its `source` on one side.
-- The search's first round gives `runs_each` runs to both sides of each of the `pairs_tried` pairs.
-- Your function is called as many times as there are runs, and always on the whole of one of those pairs' datasets.
-- A run makes one call, on its own dataset, with the random stream that has the run's number. No two runs of an audit have the same number.
-- Each output that goes into one of the search's samples, or is counted, is the one that your function just gave for that run's own dataset and stream, whatever the dataset's size or the output.
-- The streams' seed is the next number from your generator, which moves on by just that one. A refused audit leaves it alone.
-- The search is given the pairs that were listed for your sizes, values and datasets, your delta, your confidence and your number of confirming runs, and a finished audit has kept to `search_runs`. The search ends before confirming starts, and only the pair and the event that it chose are confirmed, once.
-- The report's counts are of those confirming runs alone, on its own datasets and event. Its bound comes from those counts, and its detection limit from a perfect split of as many runs, both with your delta and confidence.
-- The verdict is a violation exactly when the bound exceeds your epsilon, and the report's text then begins "Violation:". Otherwise it begins "No violation found. This is not proof that the claim holds."
-- Bad settings are refused before any run, and so is a value or a record that your limits don't allow. Good settings fail only if your function does.
-- A report's detection limit is always above your epsilon. The confirming runs that a refusal names are accepted with your other settings, and one fewer isn't. A claim is only called too large to test if 10^12 runs would be refused too.
+A *run* is one call of your function. The proofs hold for any settings, any report and any function, including one that fails or keeps state.
 
-Proved of a recheck, for any report and any function:
-- Your function is only called on the report's two datasets, bit for bit. A finished recheck has made just the runs that you asked for on each, and its counts are of those runs' outputs in the report's range.
-- The new report keeps the claim, confidence, pair, event and source, and says that it tried 1 pair with that many runs. Its bound, detection limit and verdict come from its counts, as an audit's do.
-- Too few runs to refute the claim are refused before any run, and leave your generator alone. Enough fail only if your function does, and take just one number, which is the streams' seed. The runs that a refusal names are accepted, and one fewer isn't.
-- No two of its runs have the same stream number, and none has a number that any report's search used.
+Proved of an audit:
+- **The pairs are fair.** The datasets of every pair differ by exactly one record, under the definition that you chose. Your function only gets those datasets, whole, and never a record outside your limits.
+- **Your datasets aren't altered.** A pair from a dataset of yours has it on one side, bit for bit. If a report has a `source`, that dataset is in its pair.
+- **The search uses your settings.** It aims at your delta, confidence and `confirming_runs`. If it finishes, it has kept to `search_runs`, and run both datasets of all `pairs_tried` pairs at least `runs_each` times.
+- **No search run is counted in the report.** The search ends first. Then only the pair and the event that it chose are confirmed, once, with `confirming_runs` new runs on each dataset.
+- **Bad settings are refused before any run,** including a value or a record that your limits don't allow. With good settings, an audit fails only if your function does.
+- **A claim is only called too large to test** if 10^12 confirming runs would be refused too.
+
+Proved of a recheck:
+- **It tries only the report's pair and range.** Your function gets just those two datasets, bit for bit. A finished recheck has made exactly the runs that you asked for on each.
+- **The new report keeps the claim, confidence, pair, event and source.** It says that it tried 1 pair, with that many runs.
+- **It never reuses a search's random streams,** even with the audit's seed.
+- **Too few runs to refute the claim are refused** before any run, and your generator is left alone. With enough, a recheck fails only if your function does.
+
+Proved of both:
+- **The counts are true.** They say how many of the confirming runs on each dataset gave the report's event. Every output that's counted, or collected for the search, is just what your function gave.
+- **The bound comes from those counts,** with your delta and confidence.
+- **The verdict is a violation exactly when the bound exceeds your epsilon.** The report's text then begins "Violation:". Otherwise it begins "No violation found. This is not proof that the claim holds."
+- **A report's detection limit is above your epsilon.** That limit is the bound for an event that every run gave on one dataset, and none on the other.
+- **The confirming runs that a refusal names are accepted,** and one fewer isn't.
+- **Each run has its own stream of random numbers.** The streams' seed is the next number from your generator, and no other number is taken.
 
 Where those proofs stop:
 - They don't rule out a panic, or running out of time or memory. Indexes and arithmetic that the compiler didn't prove safe are checked at run time.
 - They say what the bound is computed from, but not that its arithmetic is right, nor that the search picks well.
-- In saying which settings are good, they take the fewest `search_runs` and the memory that's needed from the code itself. That estimate of memory was only measured by hand.
+- They don't say that every size, value and dataset that you give ends up in a pair.
+- They trust the code's own figures for the fewest `search_runs` and the memory that an audit needs. The memory was only measured by hand.
 - They assume Stet's `random` package. That its streams act as independent ones is neither proved nor tested here, beyond the checks below.
 
 Only tested:
 - **That the bound has the confidence that it states.** It's compared with 60-digit values, for counts up to the largest Int. Its error rate is added up over every outcome of 30 runs for a grid of chances. False alarms are counted over 4,000 distinct audits, where at most 3.5% were seen and 20% is allowed.
 - **That the bound is finite, never negative, and 0 unless the first dataset had more hits.** Generated counts try this, but can run out of steps once hits and misses are both in the millions. Those are the runs that `stet test --thorough` says ended early. test/large_counts.stet tries a fixed set of such counts instead.
-- **That the search judges each pair by that pair's own two samples, as they were collected, and that no two calls get the same random numbers.** The tests try extreme outputs and datasets of up to 1,025 records, and test/full_size.stet watches all of a default audit's calls.
+- **That the search judges each pair by that pair's own outputs, unchanged, and that no two calls get the same random numbers.** The tests try extreme outputs and datasets of up to 1,025 records, and test/full_size.stet watches all of a default audit's calls.
+- **That a refused audit leaves your generator alone.** It's only proved to take at most one number.
 - **That no smaller number of runs than a refusal names would do.** That's so if the detection limit never falls as the runs grow, which test/fewest_runs.stet tries up to 10^12.
 - **That the search finds leaks,** on the 15 mechanisms that it was tuned on and 13 that it wasn't. Nine of the 13 get 90% of the bound that a range chosen by hand would. The other four have targets of 70% to 85%, and test/held_out_mechanisms.stet says why. The scripts try three seeds, and slow/many_seeds.sh tries 100. In those 2,800 audits, no bound was above the truth, and three were under their target. test/faint_leaks.stet tries a leak that's too faint for the search's first round, and test/large_datasets.stet tries sums of 1,000 records.
 - **That a leak with no noise gets the detection limit,** however few the search runs, so that some function really does fail each audit that's accepted. Also that at any confidence a rare leak doesn't hide a common one.
