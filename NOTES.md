@@ -11,7 +11,7 @@ None.
 5. The bound is above my function's true leakage no more often than the confidence allows.
 6. Finding no violation is never called proof.
 7. The datasets, the range and the counts in a report are the ones that its bound came from.
-8. An audit or a recheck takes one number from my generator, so the next one doesn't repeat its runs. It takes none if a setting is refused.
+8. A seed repeats an audit or a recheck. Each takes one number from my generator, so the next one doesn't repeat its runs. It takes none if a setting is refused.
 9. If I get a report, some function could have failed that audit or recheck.
 10. The number of confirming runs that a refusal names is accepted, and one fewer isn't.
 11. My function's runs are counted as they happened, whatever the dataset's size or the output.
@@ -19,13 +19,15 @@ None.
 13. Every pair that the report counts was run, at least as often as it says.
 14. A recheck tries exactly the report's two datasets and its range.
 15. A recheck's counts, bound, detection limit and verdict come from its own runs alone. It keeps the report's claim, confidence, pair, event and source.
+16. The order of my sizes and datasets doesn't change the chance that a leak is found.
+17. My own pairs don't shut out the made-up ones. But a function with no noise anywhere gets one of my pairs in its report, if one shows the leak.
 
 ## Other rules that a user would notice
 - Outputs and records are compared as numbers, so 0 and -0 are the same, and all NaNs are one output. A whole-number record of 0 may be given as -0, if the low limit is negative.
 - A dataset is a list. In a made-up pair, the record that differs is tried at its start and at its end, and the other records keep their order.
-- The order of `values` makes no difference to a report.
+- The order of `values` makes no difference to a report. That of `sizes` or `datasets` can change the report for a given seed.
 - A made-up pair's other records are all halfway, spread evenly, or split between the two limits. Up to 10 of them are split in every way. More are all low, all high, or half and half.
-- A pair that's both made up and from a dataset of mine counts as mine. My pairs are searched first, so they win a tie.
+- A pair that's both made up and from a dataset of mine counts as mine.
 - If the two datasets of a pair are both mine, its source is the earliest that has the other as a neighbor.
 - The memory check counts a pair each time that it might come up, since repeats are only found as the pairs are built. If `values` or `datasets` add pairs, it counts at least the search runs that all the pairs might need.
 - With `:replace`, limits that allow only one value are refused, since no two datasets could differ.

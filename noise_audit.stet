@@ -20,6 +20,7 @@ import ./report { Searched }
 import ./runs { Runner }
 import ./search
 import ./supplied
+import ./ties
 
 pub type Privacy = report.Privacy
 pub type Limits = datasets.Limits
@@ -133,7 +134,7 @@ pub fn audit<E>(
   }
 
   // The function only sees datasets from pairs that differ by one record and keep to the limits.
-  claim before search.best_candidate(_, tried, _, _, _) {
+  claim before search.best_candidate(_, tried, _, _, _, _) {
     every pair in tried { pair.is_fair(options.neighbors, limits) }
   }
 
@@ -151,7 +152,7 @@ pub fn audit<E>(
   claim identical(rng, if Runner.new called { runs.first_draw(old rng).rest } else { old rng })
 
   // The search aims at the caller's own claim, with the caller's own pairs, budget and confidence.
-  claim before search.best_candidate(_, tried, budget, goal, _) {
+  claim before search.best_candidate(_, tried, _, budget, goal, _) {
     identical(
       tried,
       Plan.of(options.neighbors, limits, options.sizes, options.values, options.datasets).pairs,
@@ -167,7 +168,7 @@ pub fn audit<E>(
   }
 
   // The search never gets as far as a recheck's streams, since no memory could hold so many runs.
-  claim before search.best_candidate(_, _, budget, _, _) { budget <= runs.first_recheck_number }
+  claim before search.best_candidate(_, _, _, budget, _, _) { budget <= runs.first_recheck_number }
 
   // The search is over before confirming starts, and only what it chose is confirmed, once.
   claim Runner.count.calls.size <= 1
@@ -201,7 +202,7 @@ pub fn audit<E>(
 
   // The report counts the pairs that were searched, and the runs that the search proves each got.
   claim if succeeds {
-    last search.best_candidate(_, tried, _, _, _) returned _
+    last search.best_candidate(_, tried, _, _, _, _) returned _
       and result.pairs_tried == tried.size
       and result.runs_each >= 1
       and result.runs_each == search.first_round_runs(tried.size, options.search_runs)
@@ -224,7 +225,8 @@ pub fn audit<E>(
     confidence: options.confidence,
   }
 
-  chosen = search.best_candidate(noisy, pairs, options.search_runs, goal, edit runner)
+  origins = ties.origins(pairs, sources.size, options.datasets)
+  chosen = search.best_candidate(noisy, pairs, origins, options.search_runs, goal, edit runner)
   prove chosen.pair.is_fair(options.neighbors, limits)
 
   // Only one candidate is confirmed. Keeping the best of several would multiply the false alarms.

@@ -36,7 +36,7 @@ fn is_same(one: Pair, other: Pair) -> Bool {
   one == other or (one.first == other.second and one.second == other.first)
 }
 
-fn fingerprint(records: [F64]) -> u64 {
+pub fn fingerprint(records: [F64]) -> u64 {
   var hash = u64(records.size)
   for record in records {
     // 0 and -0 are the same record, but have different bits.

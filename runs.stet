@@ -22,6 +22,9 @@ pub fn Runner.for_recheck(edit rng: Rng) -> Runner {
   Runner { seed: rng.next(), next_number: first_recheck_number }
 }
 
+// Returns the random numbers that break the search's ties. No run has this stream's number.
+pub fn Runner.tie_stream(self) -> Rng { random.stream(@seed, -1) }
+
 // A generator's next number, and the generator once it has given that.
 pub spec data Draw { number: u64, rest: Rng }
 

@@ -28,3 +28,8 @@ test "the function's failure reaches the caller" {
   var runner = new_runner()
   expect runner.sample((_, edit _) => fail Broken {}, [], 1) fails Broken {}
 }
+
+test "ties aren't broken by any run's random numbers" {
+  var runner = new_runner(), rng = runner.tie_stream()
+  expect not runner.sample((_, edit noise) => noise.float(), [], 500).has(rng.float())
+}

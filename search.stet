@@ -8,6 +8,7 @@ import ./datasets { Pair }
 import ./events { Event }
 import ./ranges { Goal, Pick }
 import ./runs { Runner }
+import ./ties { Origin }
 
 // One pair in this many goes on to the next round.
 const thinning = 4
@@ -55,15 +56,19 @@ fn round_count(pair_count: Size) -> Int {
   rounds
 }
 
-// Calls `noisy` at most `budget` times.
+// Calls `noisy` at most `budget` times. `origins` has an item for each pair.
 pub fn best_candidate<E>(
   noisy: fn([F64], edit Rng) -> F64 fails E,
   pairs: [Pair],
+  origins: [Origin],
   budget: Int,
   goal: Goal,
   edit runner: Runner,
 ) -> Candidate fails E {
-  require pairs.size >= 1, budget >= fewest_runs(pairs.size), goal.runs >= 1
+  require pairs.size >= 1,
+    origins.size == pairs.size,
+    budget >= fewest_runs(pairs.size),
+    goal.runs >= 1
   claim fails == (runs.run failed _)
   claim if succeeds {
     result.at < pairs.size
@@ -106,6 +111,7 @@ pub fn best_candidate<E>(
 
   round_budget = budget / round_count(pairs.size)
   var contenders = List<Size>.filled_by(pairs.size, at => at)
+  var rng = runner.tie_stream(), has_seen_noise = false
   loop {
     invariant runner.has_counted(old runner, runs.run.calls.size)
 
@@ -128,14 +134,51 @@ pub fn best_candidate<E>(
 
       first = runner.sample(noisy, pairs[at].first, runs_each)
       second = runner.sample(noisy, pairs[at].second, runs_each)
+      has_seen_noise = has_seen_noise or has_noise(first) or has_noise(second)
       entrants.push(Entrant { at, pick: ranges.best_event(first, second, goal) })
     }
 
-    entrants.sort_by(entrant => -entrant.pick.score)
-    entrants.truncate(entrants.size.ceil_div(thinning))
+    thin(edit entrants, pairs, origins, has_seen_noise, edit rng)
     if entrants is [winner] { return candidate_of(pairs[winner.at], winner) }
     contenders = entrants.map(entrant => entrant.at)
   }
+}
+
+// Whether one dataset's outputs differ. All NaNs are one output.
+fn has_noise(outputs: [F64]) -> Bool {
+  outputs.any(output => output != outputs[0] and not (output.is_nan() and outputs[0].is_nan()))
+}
+
+// Keeps the entrants that go on to the next round.
+fn thin(
+  edit entrants: List<Entrant>,
+  pairs: [Pair],
+  origins: [Origin],
+  has_seen_noise: Bool,
+  edit rng: Rng,
+) {
+  entrants.sort_by(entrant => -entrant.pick.score)
+  places = entrants.size.ceil_div(thinning)
+  cutoff = entrants[places - 1].pick.score
+  start = entrants.partition_point(entrant => entrant.pick.score > cutoff)
+  end = entrants.partition_point(entrant => entrant.pick.score >= cutoff)
+  if end > places {
+    edit tied = entrants[start..end]
+    ties.share_out(edit tied, entrant => origins[entrant.at], edit rng)
+
+    // With no noise, the tied pairs really are as good as each other, so the most telling report
+    // is of the caller's own data, and then of the fewest records.
+    if not has_seen_noise {
+      favorite = tied.find_min_by(entrant => {
+        Pair { first, second } = pairs[entrant.at]
+        (origins[entrant.at] is :made_up(_), first.size + second.size)
+      }) else panic("the entrant at the cutoff is tied")
+
+      tied[..favorite + 1].rotate_right(1)
+    }
+  }
+
+  entrants.truncate(places)
 }
 
 fn candidate_of(pair: Pair, winner: Entrant) -> Candidate {

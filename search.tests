@@ -4,6 +4,8 @@ fn numbered_pairs(count: Size) -> List<Pair> {
   List.filled_by(count, at => Pair { first: [], second: [F64(at)] })
 }
 
+fn one_origin(count: Size) -> List<Origin> { List.filled(count, Origin.made_up(1)) }
+
 fn new_runner() -> Runner {
   var rng = random.new(1)
   Runner.new(edit rng)
@@ -17,6 +19,7 @@ test "the one pair that leaks is found, with the likelier dataset first" {
       if records.has(telling) and rng.chance(0.2) { 9.0 } else { rng.float() }
     },
     numbered_pairs(20),
+    one_origin(20),
     30_000,
     goal,
     edit runner,
@@ -39,10 +42,40 @@ test "the search keeps to its budget, and uses nearly all of it" {
       rng.float()
     },
     numbered_pairs(pair_count),
+    one_origin(pair_count),
     budget,
     goal,
     edit runner,
   )
 
   expect budget - fewest_runs(pair_count) < calls <= budget
+}
+
+type Score = Int where 0 <= it <= 3
+type Scores = List<Score> where it.size >= 1
+
+test "only a tie is left to chance, so no pair goes on in place of a better one" (
+  scores: Scores,
+  has_seen_noise: Bool,
+  seed: u64,
+) {
+  var rng = random.new(seed)
+  origins = List<Origin>.filled_by(scores.size, at => {
+    if at % 2 == 0 { :supplied(u64(at % 3)) } else { :made_up(at % 3) }
+  })
+
+  var entrants = List.filled_by(scores.size, at => {
+    pick = Pick { event: :not_a_number, is_likelier_on_first: true, score: F64(scores[at]) }
+    Entrant { at, pick }
+  })
+
+  thin(edit entrants, numbered_pairs(scores.size), origins, has_seen_noise, edit rng)
+  expect Set.of(entrants.map(entrant => entrant.at)).size == entrants.size
+  expect entrants.map(entrant => scores[entrant.at])
+    == scores.sorted().reversed().first_items(scores.size.ceil_div(4))
+}
+
+test "outputs are compared as numbers when looking for noise" {
+  expect not has_noise([0.0, -0.0]) and not has_noise([F64.nan(), -F64.nan()])
+  expect has_noise([1.0, 1.0, 2.0]) and has_noise([1.0, F64.nan()]) and has_noise([F64.nan(), 1.0])
 }
