@@ -140,6 +140,25 @@ The bound is `ln((p - delta) / q)`, or 0 if that's less. Here p is a lower limit
 - **It can miss leaks:** those too rare for the runs, those that need a dataset that it doesn't try, and those that no single range shows, such as a pattern in a float's last bits.
 - **The bound can be well short of the truth,** so a small excess can go unseen. For a vote whose true epsilon is 1, it's typically 0.8, where a range chosen by hand gives 0.9. So a vote that claims 1 and leaks 1.2 was caught in 6 audits of 20, and in all 20 with ten times the `search_runs`.
 
+## The search's limits
+The search goes in rounds. The first runs each dataset of each pair `runs_each` times, and only the best quarter of the pairs go on to the next.
+
+**Too few runs can't tell no noise from a little.** If noise changes one output in N, a pair looks exact until it has had about N runs. For a count with just enough noise, N is about e^epsilon / 2, which is 4,000 at an epsilon of 9. So with a large claim or few `search_runs`, sound pairs tie with those that really give an exact answer.
+
+A tie's places are drawn at random, with your pairs and the made-up ones taking turns, and likewise each of your datasets and each size. So the order of `sizes` and `datasets` doesn't change the chance that a leak is found, though it can change one seed's report. But a leak can lose the draw. Here is that count at an epsilon of 9, with the default sizes, and how many audits of 100 caught it:
+
+| `search_runs` | `runs_each` | Exact from 50 records up | Exact only on 9 or 10 records that are all 0 |
+|-|-|-|-|
+| 8,000,000 | 8,333 | 100 | 100 |
+| 2,000,000 | 2,083 | 100 | 48 |
+| 800,000 | 833 | 100 | 18 |
+| 200,000 | 208 | 69 | 9 |
+| 20,000 | 20 | 26 | 0 |
+
+To expect an exact answer to be found even on a single pair, raise `search_runs` until `runs_each` is about 2N. One that shows on all the pairs of a size or a dataset takes about a tenth of that, or more if you list dozens of them.
+
+As long as the search has seen no noise at all, a tie's first place goes to a pair of yours if there is one, and then to the fewest records. So a function with no noise anywhere gets one of your pairs in its report, if one shows the leak. A function whose noise is too rare for the whole search to see is treated the same way.
+
 ## What's proved, and what's tested
 A *run* is one call of your function. The proofs hold for any settings, any report and any function, including one that fails or keeps state.
 
@@ -179,7 +198,8 @@ Only tested:
 - **That a refused audit leaves your generator alone.** It's only proved to take at most one number.
 - **That no smaller number of runs than a refusal names would do.** That's so if the detection limit never falls as the runs grow, which test/fewest_runs.stet tries up to 10^12.
 - **That the search finds leaks,** on the 15 mechanisms that it was tuned on and 13 that it wasn't. Nine of the 13 get 90% of the bound that a range chosen by hand would. The other four have targets of 70% to 85%, and test/held_out_mechanisms.stet says why. The scripts try three seeds, and slow/many_seeds.sh tries 100. In those 2,800 audits, no bound was above the truth, and three were under their target. test/faint_leaks.stet tries a leak that's too faint for the search's first round, and test/large_datasets.stet tries sums of 1,000 records.
-- **That a leak with no noise gets the detection limit,** however few the search runs, so that some function really does fail each audit that's accepted. Also that at any confidence a rare leak doesn't hide a common one.
+- **That a function with no noise anywhere gets the detection limit,** if any pair shows its leak, however few the search runs. So some function really does fail each audit that's accepted. Also that at any confidence a rare leak doesn't hide a common one.
+- **That the order of your sizes and datasets doesn't change the chance of finding a leak,** that your pairs don't shut out the made-up ones, and that a function with no noise gets a pair of yours. tests/order.tests draws the lists and their order, and test/exact_answers.stet audits counts that are exact on only some datasets.
 - **That all of your pairs are listed, that none is listed twice, and that `source` is the earliest.** Short datasets are compared with a slow model, and the positions in long ones with their ranks. test/own_inputs.stet has four noisy audits that need your values or datasets, and test/many_values.stet has up to 100,000 values.
 - **That a recheck gets the same error as an audit, stops at your function's first failure, and names your datasets as the audit did.** test/rechecks.stet also rechecks the sum above, and counts false alarms over 2,000 rechecks that reuse their audit's seed, where 1.3% were seen and 20% is allowed.
 - **The rest:** which datasets are made up, the defaults, that too much memory is refused before any pair is built, which error a bad setting gets, the errors' text, and the report's text after its opening words.

@@ -6,12 +6,13 @@ import random { Rng }
 const limits = Limits { low: 0.0, high: 100.0 }
 
 // The datasets on which the count has no noise.
-type Exact = from_fifty | up_to_one | nowhere
+type Exact = from_fifty | up_to_one | nine_or_ten_zeros | nowhere
 
-fn Exact.covers(self, size: Int) -> Bool {
+fn Exact.covers(self, records: [F64]) -> Bool {
   match self {
-    :from_fifty => size >= 50
-    :up_to_one => size <= 1
+    :from_fifty => records.size >= 50
+    :up_to_one => records.size <= 1
+    :nine_or_ten_zeros => 9 <= records.size <= 10 and records.sum() == 0.0
     :nowhere => false
   }
 }
@@ -31,7 +32,7 @@ fn audit_count(exact: Exact, epsilon: F64, options: Options) -> List<Report> {
     report = audit(
       (records, edit noise) => {
         calls += 1
-        if exact.covers(records.size) { return F64(records.size) }
+        if exact.covers(records) { return F64(records.size) }
         F64(records.size) + geometric(epsilon, edit noise) - geometric(epsilon, edit noise)
       },
       Privacy { epsilon },
@@ -91,6 +92,15 @@ fn try_more_datasets() {
   confirm_caught("three datasets", audit_count(:up_to_one, 8.0, Options { datasets }), _ => true)
 }
 
+// These are the fewest search runs that README.md says are enough.
+fn try_readme_limits() {
+  one_pair = audit_count(:nine_or_ten_zeros, 9.0, Options { search_runs: 8_000_000 })
+  confirm_caught("one exact pair", one_pair, has_highest_bound)
+
+  one_size = audit_count(:from_fifty, 9.0, Options { search_runs: 800_000 })
+  confirm_caught("one exact size", one_size, has_highest_bound)
+}
+
 fn try_sound_count() {
   for (epsilon, options) in [(9.0, Options {}), (1.0, Options { search_runs: 2_000 })] {
     alarms = audit_count(:nowhere, epsilon, options).count(report => report.verdict is :violation)
@@ -115,4 +125,5 @@ fn main() {
   try_few_search_runs()
   try_orders_of_datasets()
   try_more_datasets()
+  try_readme_limits()
 }
