@@ -188,6 +188,25 @@ test "a long dataset is refused for memory, if it has many neighbors" {
   expect refusal(options) is :too_much_memory(_)
 }
 
+test "a refusal for memory names my values, and names sizes only if I gave some" {
+  many_values = Options { neighbors: :replace, sizes: [1], values: whole_numbers(1, 1_600) }
+  expect "{refusal(many_values, limits: Limits { low: 0.0, high: 1_600.0 })}"
+    == "these sizes, values and search_runs might need 9098796412 bytes, "
+      + "which is more than memory_limit"
+
+  usual = Options { memory_limit: 0 }
+  mine = Options { ..usual, sizes: [], datasets: [[3.0, 3.0, 7.0]] }
+  (options, names, bytes) = each(
+    (usual, "sizes", 64_079_100),
+    (mine, "datasets", 64_005_104),
+    (Options { ..mine, values: [20.0] }, "values, datasets", 64_006_032),
+    (Options { ..mine, values: [20.0], sizes: usual.sizes }, "sizes, values, datasets", 64_128_524),
+  )
+
+  expect "{refusal(options, limits: Limits { low: 0.0, high: 100.0 })}"
+    == "these {names} and search_runs might need {bytes} bytes, which is more than memory_limit"
+}
+
 test "the memory and the search runs that refusals name are enough for my pairs" {
   var options = Options {
     neighbors: each(Neighbors.all),
