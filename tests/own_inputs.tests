@@ -207,6 +207,42 @@ test "a refusal for memory names my values, and names sizes only if I gave some"
     == "these {names} and search_runs might need {bytes} bytes, which is more than memory_limit"
 }
 
+type Few = Int where 0 <= it <= 2
+
+test "a refusal for memory names every list that I filled, and none that's empty" (
+  neighbors: Neighbors,
+  size_count: Few,
+  value_count: Few,
+  dataset_count: Few,
+  search_runs: u32,
+) {
+  options = Options {
+    neighbors,
+    sizes: List.filled(size_count, 3),
+    // These add no pairs, but the list is still named.
+    values: List.filled(value_count, 50.0),
+    datasets: List.filled(dataset_count, whole_numbers(1, 2)),
+    search_runs,
+    memory_limit: 0,
+  }
+
+  if size_count + dataset_count == 0 {
+    expect refusal(options) == :sizes
+    return
+  }
+
+  text = "{refusal(options)}"
+  for (name, count) in [
+    ("sizes", size_count),
+    ("values", value_count),
+    ("datasets", dataset_count),
+  ] {
+    expect text.count(name) == min(count, 1)
+  }
+
+  expect text.contains("s and search_runs might need ")
+}
+
 test "the memory and the search runs that refusals name are enough for my pairs" {
   var options = Options {
     neighbors: each(Neighbors.all),
