@@ -21,6 +21,7 @@ None.
 15. A recheck's counts, bound, detection limit and verdict come from its own runs alone. It keeps the report's claim, confidence, pair, event and source.
 16. The order of my sizes and datasets doesn't change the chance that a leak is found.
 17. My own pairs don't shut out the made-up ones. But a function with no noise anywhere gets one of my pairs in its report, if one shows the leak.
+18. A refusal for memory names every list that I filled, and none that's empty.
 
 ## Other rules that a user would notice
 - Outputs and records are compared as numbers, so 0 and -0 are the same, and all NaNs are one output. A whole-number record of 0 may be given as -0, if the low limit is negative.

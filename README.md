@@ -90,7 +90,7 @@ The *trial values* are your `values`, the two limits and the value halfway. In t
 
 Each of your `datasets` is paired with its neighbors. With `:add_or_remove`, a neighbor has one record removed, or a trial value added at the start or the end. With `:replace`, it has one record replaced by a different trial value. Up to 100 records, every position is used. Above that, 100 are, spread evenly from the lowest record to the highest. A pair that comes up twice is tried once. The report's text names such a pair, as in `datasets[0]` and `datasets[0] without 20 at position 1`, and its `pair` holds both datasets whole.
 
-A value or a record that your limits don't allow is refused with `SettingError.bad_value(at)` or `bad_record(dataset, at)`, and an empty dataset with `:replace` gets `empty_dataset(dataset)`. Positions count from 0. Too many values or too long a dataset gets `too_much_memory`.
+A value or a record that your limits don't allow is refused with `SettingError.bad_value(at)` or `bad_record(dataset, at)`, and an empty dataset with `:replace` gets `empty_dataset(dataset)`. Positions count from 0. Too many values or too long a dataset gets `too_much_memory(bytes, filled)`. Its text names those of `sizes`, `values` and `datasets` that aren't empty, and `filled` has a Bool for each.
 
 These options can still miss a leak:
 - **At a value that you didn't list.** The ages 17 and 26 wouldn't catch the count above.

@@ -49,6 +49,16 @@ pub data Options {
   datasets: List<List<F64>> = [],
 }
 
+// Which of the options' lists aren't empty.
+pub data FilledLists { sizes: Bool, values: Bool, datasets: Bool }
+
+fn FilledLists.names(self) -> Text {
+  [(@sizes, "sizes"), (@values, "values"), (@datasets, "datasets")]
+    .filter(((is_filled, _)) => is_filled)
+    .map(((_, name)) => name)
+    .join(", ")
+}
+
 pub type SettingError =
   | epsilon
   | delta
@@ -65,8 +75,8 @@ pub type SettingError =
   | nothing_to_replace
   // This holds the fewest that would do.
   | too_few_search_runs(Int)
-  // This holds the bytes that the audit might need.
-  | too_much_memory(i128)
+  // This holds the bytes that the audit might need, and the lists that those depend on.
+  | too_much_memory(i128, FilledLists)
   // No function could fail the audit. This holds the fewest that would do, and the detection limit
   // of those that were asked for.
   | too_few_confirming_runs(Int, F64)
@@ -87,8 +97,9 @@ pub SettingError is Shown {
       :empty_dataset(source) => "datasets[{source}] is empty, so it has no record to replace"
       :nothing_to_replace => "a record can't be replaced, since the limits allow only one value"
       :too_few_search_runs(fewest) => "search_runs has to be at least {fewest} for these datasets"
-      :too_much_memory(bytes) => {
-        "these sizes and search_runs might need {bytes} bytes, which is more than memory_limit"
+      :too_much_memory(bytes, filled) => {
+        "these {filled.names()} and search_runs might need {bytes} bytes, which is more than "
+          + "memory_limit"
       }
       :too_few_confirming_runs(fewest, limit) => {
         "confirming_runs has to be at least {fewest.with_commas()} for this claim, since the runs "
@@ -365,7 +376,13 @@ fn check_settings(claimed: Privacy, limits: Limits, options: Options) fails Sett
   check_records(limits, options)
 
   bytes = most_bytes(limits, options)
-  if bytes > options.memory_limit { fail :too_much_memory(bytes) }
+  if bytes > options.memory_limit {
+    fail :too_much_memory(bytes, FilledLists {
+      sizes: not options.sizes.is_empty(),
+      values: not options.values.is_empty(),
+      datasets: not options.datasets.is_empty(),
+    })
+  }
 }
 
 fn check_records(limits: Limits, options: Options) fails SettingError {

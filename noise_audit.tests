@@ -371,13 +371,15 @@ test "any setting that no memory could hold is refused" (huge: Huge, search_runs
   expect audit_unrun(claimed, unit, options) fails SettingError
 }
 
+const only_sizes = FilledLists { sizes: true, values: false, datasets: false }
+
 test "the memory that a refusal names is enough, and a byte less isn't" {
   needed = 700 * (1 + 4) + 32 * 30_000
   expect audit_unrun(claimed, unit, Options { ..quick, memory_limit: needed }) fails Broken {}
   expect audit_unrun(claimed, unit, Options {
     ..quick,
     memory_limit: needed - 1,
-  }) fails SettingError.too_much_memory(needed)
+  }) fails SettingError.too_much_memory(needed, only_sizes)
 }
 
 test "a refusal says which setting is wrong, and what would do" {
@@ -390,7 +392,7 @@ test "a refusal says which setting is wrong, and what would do" {
     (SettingError.confirming_runs, "confirming_runs has to be at least 1"),
     (SettingError.nothing_to_replace, "a record can't be replaced"),
     (SettingError.too_few_search_runs(6), "search_runs has to be at least 6 "),
-    (SettingError.too_much_memory(7), "these sizes and search_runs might need 7 bytes"),
+    (SettingError.too_much_memory(7, only_sizes), "these sizes and search_runs might need 7 bytes"),
     (SettingError.too_few_confirming_runs(17, 0.0), "confirming_runs has to be at least 17 "),
     (SettingError.too_large_to_test, "the claim is too large to test"),
   )
@@ -535,7 +537,7 @@ test "a setting that's bad in another way keeps its own error" {
   expect refusal(privacy, Options { sizes: [] }) == :sizes
   expect refusal(privacy, Options { confirming_runs: 0 }) == :confirming_runs
   expect refusal(privacy, Options { search_runs: 1 }) is some(:too_few_search_runs(_))
-  expect refusal(privacy, Options { memory_limit: 0 }) is some(:too_much_memory(_))
+  expect refusal(privacy, Options { memory_limit: 0 }) is some(:too_much_memory(_, _))
   expect audit_unrun(
     privacy,
     Limits { low: 1.0, high: 1.0 },

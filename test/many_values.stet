@@ -16,7 +16,7 @@ fn audit_values(count: Int, search_runs: Int) -> Report {
 }
 
 fn is_refused_for_memory(count: Int) -> Bool {
-  _ = audit_values(count, 2_000_000) catch problem { return problem is :too_much_memory(_) }
+  _ = audit_values(count, 2_000_000) catch problem { return problem is :too_much_memory(_, _) }
   false
 }
 

@@ -175,7 +175,7 @@ test "the text names my dataset and its neighbor, in the order of the report's p
 test "too many values are refused for memory, before their pairs are built" {
   limits = Limits { low: 0.0, high: 1_000_000.0, whole_numbers: true }
   options = Options { neighbors: :replace, values: whole_numbers(1, 100_000) }
-  expect refusal(options, limits: limits) is :too_much_memory(_)
+  expect refusal(options, limits: limits) is :too_much_memory(_, _)
 }
 
 test "a long dataset is refused for memory, if it has many neighbors" {
@@ -185,7 +185,7 @@ test "a long dataset is refused for memory, if it has many neighbors" {
     datasets: [List.filled(100_000, 7.0)],
   }
 
-  expect refusal(options) is :too_much_memory(_)
+  expect refusal(options) is :too_much_memory(_, _)
 }
 
 test "a refusal for memory names my values, and names sizes only if I gave some" {
@@ -254,8 +254,9 @@ test "the memory and the search runs that refusals name are enough for my pairs"
     datasets: [[20.0, 30.0]],
   }
 
-  :too_much_memory(bytes) = refusal(options) else panic("it needs some memory")
-  expect refusal(Options { ..options, memory_limit: Int(bytes) - 1 }) == :too_much_memory(bytes)
+  :too_much_memory(bytes, filled) = refusal(options) else panic("it needs some memory")
+  expect refusal(Options { ..options, memory_limit: Int(bytes) - 1 })
+    == :too_much_memory(bytes, filled)
   options.memory_limit = Int(bytes)
 
   :too_few_search_runs(fewest) = refusal(options) else panic("it needs more runs")
