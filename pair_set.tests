@@ -35,3 +35,20 @@ test "a set agrees with a plain list" (drawn: List<(Bits, Bits)>) {
 
   expect set.into_list() == model
 }
+
+// Counts the pairs that found their own key taken. Adding such a pair compares it with others.
+fn displaced_count(pairs: [Pair]) -> Int {
+  var set = PairSet.new()
+  for pair in pairs { set.add(pair) }
+  set.positions.count((key, at) => {
+    key != fingerprint(set.pairs[at].first) +% fingerprint(set.pairs[at].second)
+  })
+}
+
+test "the pairs of whole numbers, or of powers of two, don't crowd each other" {
+  values =
+    each(List.filled_by(200, at => F64(at + 1)), List.filled_by(200, at => F64(2.0).powi(at - 100)))
+
+  limits = datasets.Limits { low: 0.0, high: values[199] }
+  expect displaced_count(datasets.neighboring_pairs(:replace, limits, [1], values)) == 0
+}
