@@ -52,3 +52,20 @@ test "the pairs of whole numbers, or of powers of two, don't crowd each other" {
   limits = datasets.Limits { low: 0.0, high: values[199] }
   expect displaced_count(datasets.neighboring_pairs(:replace, limits, [1], values)) == 0
 }
+
+type Shift = Int where 0 <= it <= 56
+type ShortSize = Int where 1 <= it <= 3
+
+// Whole numbers, fractions and powers all have bits that rise in even steps. By chance alone, two
+// of these few thousand keys would be the same in fewer than one run in 10^11.
+test "no evenly spaced values crowd each other, wherever their bits differ" (
+  neighbors: datasets.Neighbors,
+  size: ShortSize,
+  shift: Shift,
+  is_negative: Bool,
+) {
+  sign = if is_negative { -1.0 } else { 1.0 }
+  values = List.filled_by(24, at => sign * F64.from_bits(F64(1.0).bits() + (u64(at) << shift)))
+  limits = datasets.Limits { low: -F64.max_value(), high: F64.max_value() }
+  expect displaced_count(datasets.neighboring_pairs(neighbors, limits, [size], values)) == 0
+}
