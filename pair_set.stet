@@ -1,5 +1,6 @@
 // Collects pairs of datasets, and leaves out those that come up again.
 
+import splitmix
 import ./datasets { Pair }
 
 // No two pairs have the same datasets, in either order. Records are compared as numbers.
@@ -45,5 +46,7 @@ pub fn fingerprint(records: [F64]) -> u64 {
     hash = mixed ^ (mixed >> 29)
   }
 
-  hash
+  // The loop is nearly linear in the last record. Without this, pairs such as 1 and 4, and 2 and 3,
+  // would often have fingerprints with the same sum.
+  splitmix.mix(hash)
 }
