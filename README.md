@@ -137,11 +137,21 @@ The bound is `ln((p - delta) / q)`, or 0 if that's less. Here p is a lower limit
 
 - **The calls have to be independent.** A function that caches answers or uses up a budget needs a new instance for each call.
 - **The confidence is for one audit or recheck.** Trying seeds, or rechecking, until one gives a violation will accuse a sound function in the end. To make 20 audits with a 1% risk in all, give each a confidence of 0.9995.
-- **It can miss leaks:** those too rare for the runs, those that need a dataset that it doesn't try, and those that no single range shows, such as a pattern in a float's last bits.
+- **It can miss leaks:** those too rare for the runs, those that need a dataset that it doesn't try, and those that no single range shows, such as a pattern in a float's last bits. With too few runs, it can even miss an exact answer. The next section gives the limits.
 - **The bound can be well short of the truth,** so a small excess can go unseen. For a vote whose true epsilon is 1, it's typically 0.8, where a range chosen by hand gives 0.9. So a vote that claims 1 and leaks 1.2 was caught in 6 audits of 20, and in all 20 with ten times the `search_runs`.
 
 ## The search's limits
 The search goes in rounds. The first runs each dataset of each pair `runs_each` times, and only the best quarter of the pairs go on to the next.
+
+**A rare leak has to show in the first round.** Expect the search to find one whose chance is at least 20 / `runs_each`, which is about 1 call in 100 by default. That was measured on noisy sums with claims up to 2. A claim of 3 took twice that chance, and a claim of 4 five times. A rarer leak is only found by luck, even if the confirming runs could show it.
+
+For example, take a sum that keeps its claim of 1, except that on datasets of one record it gives -1,000,000 once in 1,000 calls. The confirming runs can show a bound of about 3.6, but the first round sees that output only twice or so on each such dataset. There are two remedies, and both raise `runs_each`: give more `search_runs`, or try fewer pairs.
+
+| Options | `runs_each` | Audits of 20 that caught it |
+|-|-|-|
+| The defaults | 2,083 | 5 |
+| `search_runs: 20_000_000`, which is ten times the default | 20,833 | 20 |
+| `sizes: [1]` | 333,333 | 20 |
 
 **Too few runs can't tell no noise from a little.** If noise changes one output in N, a pair looks exact until it has had about N runs. For a count with just enough noise, N is about e^epsilon / 2, which is 4,000 at an epsilon of 9. So with a large claim or few `search_runs`, sound pairs tie with those that really give an exact answer.
 
@@ -197,7 +207,7 @@ Only tested:
 - **That the search judges each pair by that pair's own outputs, unchanged, and that no two calls get the same random numbers.** The tests try extreme outputs and datasets of up to 1,025 records, and test/full_size.stet watches all of a default audit's calls.
 - **That a refused audit leaves your generator alone.** It's only proved to take at most one number.
 - **That no smaller number of runs than a refusal names would do.** That's so if the detection limit never falls as the runs grow, which test/fewest_runs.stet tries up to 10^12.
-- **That the search finds leaks,** on the 15 mechanisms that it was tuned on and 13 that it wasn't. Nine of the 13 get 90% of the bound that a range chosen by hand would. The other four have targets of 70% to 85%, and test/held_out_mechanisms.stet says why. The scripts try three seeds, and slow/many_seeds.sh tries 100. In those 2,800 audits, no bound was above the truth, and three were under their target. test/faint_leaks.stet tries a leak that's too faint for the search's first round, and test/large_datasets.stet tries sums of 1,000 records.
+- **That the search finds leaks,** on the 15 mechanisms that it was tuned on and 13 that it wasn't. Nine of the 13 get 90% of the bound that a range chosen by hand would. The other four have targets of 70% to 85%, and test/held_out_mechanisms.stet says why. The scripts try three seeds, and slow/many_seeds.sh tries 100. In those 2,800 audits, no bound was above the truth, and two were under their target. test/faint_leaks.stet tries a leak that's too faint for the search's first round, slow/rare_leaks.stet measures the rare one above, and test/large_datasets.stet tries sums of 1,000 records.
 - **That a function with no noise anywhere gets the detection limit,** if any pair shows its leak, however few the search runs. So some function really does fail each audit that's accepted. Also that at any confidence a rare leak doesn't hide a common one.
 - **That the order of your sizes and datasets doesn't change the chance of finding a leak,** that your pairs don't shut out the made-up ones, and that a function with no noise gets a pair of yours. tests/order.tests draws the lists and their order, and test/exact_answers.stet audits counts that are exact on only some datasets.
 - **That all of your pairs are listed, that none is listed twice, and that `source` is the earliest.** Short datasets are compared with a slow model, and the positions in long ones with their ranks. test/own_inputs.stet has four noisy audits that need your values or datasets, and test/many_values.stet has up to 100,000 values.
