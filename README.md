@@ -128,7 +128,9 @@ Tried:          1 pair, with at least 250,000 runs on each dataset
 ```
 **Finding nothing there speaks only for that pair and that range,** with the pair in that order. A repair may have just moved the leak, so audit it in full too.
 
-The function is called as many times on each dataset as the report's confirming runs. When a bound lands just under your claim, ask for more, as in `recheck(repaired_sum, caught, edit rng, 4_000_000)`. That many would catch a scale of 98, with a bound of 1.016. A number under 1, or too small to refute the claim, gets the `SettingError` that an audit gives for that many `confirming_runs`.
+**A report can't be saved.** You can print it, but you can't write it out and read it back, so only the program that made it can recheck it. To recheck a repair on another day, keep the faulty function, and audit it again with the same seed and settings, as the example does. With the same version of this package, that gives the same report.
+
+A recheck calls the function as many times on each dataset as the report's confirming runs. When a bound lands just under your claim, ask for more, as in `recheck(repaired_sum, caught, edit rng, 4_000_000)`. That many would catch a scale of 98, with a bound of 1.016. A number under 1, or too small to refute the claim, gets the `SettingError` that an audit gives for that many `confirming_runs`.
 
 Any report can be rechecked, including a recheck's. The new one has the same `claimed`, `confidence`, `pair`, `event` and `source`. Its counts, bound, detection limit and verdict come from its own runs alone. `pairs_tried` is 1, and `runs_each` is the number of runs. A recheck takes one number from your generator, so a seed repeats it. Even with the audit's seed, it doesn't repeat the runs that chose the range.
 
