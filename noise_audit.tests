@@ -1,12 +1,10 @@
+import ./test/helpers { laplace }
+
 const claimed = Privacy { epsilon: 1.0 }
 const unit = Limits { low: 0.0, high: 1.0 }
 const quick = Options { sizes: [1, 4], search_runs: 30_000, confirming_runs: 4_000 }
 
 type Broken {}
-
-fn laplace(scale: F64, edit rng: Rng) -> F64 {
-  scale * ((1.0 - rng.float()).ln() - (1.0 - rng.float()).ln())
-}
 
 // The true epsilon is 1 / scale.
 fn audit_sum(scale: F64, seed: u64 = 1) -> Report {

@@ -2,11 +2,12 @@
 // it and run it by hand after any change to the search.
 import noise_audit { Limits, Options, Privacy, audit }
 import random { Rng }
+import /test/helpers { confirm, laplace }
 
 // The sum keeps its claim, apart from one call in 1,000 on a dataset of one record.
 fn rarely_leaky_sum(records: [F64], edit rng: Rng) -> F64 {
   if records.size == 1 and rng.below(1_000) == 0 { return -1_000_000.0 }
-  records.sum() + 100.0 * ((1.0 - rng.float()).ln() - (1.0 - rng.float()).ln())
+  records.sum() + laplace(100.0, edit rng)
 }
 
 fn caught_of_20(options: Options) -> Int {
@@ -23,6 +24,6 @@ fn caught_of_20(options: Options) -> Int {
 
 fn main() {
   _ = caught_of_20(Options {})
-  if caught_of_20(Options { search_runs: 20_000_000 }) < 18 { panic("more runs didn't help") }
-  if caught_of_20(Options { sizes: [1] }) < 18 { panic("fewer sizes didn't help") }
+  confirm(caught_of_20(Options { search_runs: 20_000_000 }) >= 18, "more runs help")
+  confirm(caught_of_20(Options { sizes: [1] }) >= 18, "fewer sizes help")
 }

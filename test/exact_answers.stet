@@ -1,7 +1,8 @@
 // Audits a count that has just enough noise for its claim, but is exact on some datasets. The noise
 // is so rare, or the search runs so few, that most pairs look exact in the search's first round.
 import noise_audit { Limits, Options, Privacy, Report, audit }
-import random { Rng }
+import random
+import ./helpers { confirm, geometric, whole_numbers }
 
 const limits = Limits { low: 0.0, high: 100.0 }
 
@@ -15,14 +16,6 @@ fn Exact.covers(self, records: [F64]) -> Bool {
     :nine_or_ten_zeros => 9 <= records.size <= 10 and records.sum() == 0.0
     :nowhere => false
   }
-}
-
-fn geometric(epsilon: F64, edit rng: Rng) -> F64 { (-(1.0 - rng.float()).ln() / epsilon).floor() }
-
-fn whole_numbers(from: Int, count: Int) -> List<F64> { List.filled_by(count, at => F64(from + at)) }
-
-fn confirm(holds: Bool, expected: Str) {
-  if not holds { panic("expected that {expected}") }
 }
 
 // Returns the reports for the seeds 0 to 19.
@@ -77,7 +70,7 @@ fn try_few_search_runs() {
 }
 
 fn try_orders_of_datasets() {
-  twelve = List.filled_by(11, from => whole_numbers(from, 20)) + [whole_numbers(0, 60)]
+  twelve = List.filled_by(11, from => whole_numbers(from, from + 19)) + [whole_numbers(0, 59)]
   for (datasets, source) in [(twelve, 11), (twelve.reversed(), 0)] {
     reports = audit_count(:from_fifty, 9.0, Options { sizes: [], datasets })
     confirm(reports.all(report => report.pairs_tried == 352), "352 pairs were tried")
@@ -88,7 +81,7 @@ fn try_orders_of_datasets() {
 fn try_more_datasets() {
   confirm_caught("no datasets", audit_count(:up_to_one, 8.0, Options {}), _ => true)
 
-  datasets = List.filled_by(3, from => whole_numbers(from, 100 - from) + whole_numbers(0, from))
+  datasets = List.filled_by(3, from => whole_numbers(from, 99) + whole_numbers(0, from - 1))
   confirm_caught("three datasets", audit_count(:up_to_one, 8.0, Options { datasets }), _ => true)
 }
 

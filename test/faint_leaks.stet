@@ -3,6 +3,7 @@
 // wherever their size is listed.
 import noise_audit { Limits, Options, Privacy, Report, audit }
 import random { Rng }
+import ./helpers { laplace }
 import ./seeds { Target }
 
 const claimed = Privacy { epsilon: 0.05 }
@@ -12,7 +13,7 @@ const orders = [[1, 2, 10, 100], [100, 10, 2, 1]]
 // The weight of a record grows with the dataset's size, up to `true_epsilon` at 100 records.
 fn weighted_sum(records: [F64], edit rng: Rng) -> F64 {
   weight = true_epsilon * F64(records.size) / 100.0
-  weight * records.sum() + (1.0 - rng.float()).ln() - (1.0 - rng.float()).ln()
+  weight * records.sum() + laplace(1.0, edit rng)
 }
 
 fn audited(sizes: [Int], edit rng: Rng) -> Report {
@@ -20,7 +21,7 @@ fn audited(sizes: [Int], edit rng: Rng) -> Report {
   audit(weighted_sum, claimed, Limits { low: 0.0, high: 1.0 }, edit rng, options)
 }
 
-fn main() -> u8 {
+fn main() {
   targets =
     orders.map(sizes => Target { name: "sizes {sizes}", useful: 0.075, truth: true_epsilon })
   seeds.try_all(targets, (at, edit rng) => audited(orders[at], edit rng))

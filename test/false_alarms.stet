@@ -1,6 +1,7 @@
 // Audits functions that exactly meet their claims, many times over, and counts the accusations.
 import noise_audit { Limits, Options, Privacy, audit }
 import random { Rng }
+import ./helpers { confirm, laplace }
 
 const audits = 1000
 
@@ -24,13 +25,11 @@ const claims = [
 // An audit is told apart from the others by the last output that it saw.
 data Outcome { alarms: Int, distinct_audits: Int }
 
-fn laplace(edit rng: Rng) -> F64 { (1.0 - rng.float()).ln() - (1.0 - rng.float()).ln() }
-
 // With a chance of delta, the output gives away whether the dataset's size is odd.
 fn as_leaky_as_claimed(claimed: Privacy, records: [F64], edit rng: Rng) -> F64 {
   giveaway = if records.size % 2 == 1 { 1000.0 } else { -1000.0 }
   shift = if rng.chance(claimed.delta) { giveaway } else { claimed.epsilon * records.sum() }
-  shift + laplace(edit rng)
+  shift + laplace(1.0, edit rng)
 }
 
 fn audit_many_times(claimed: Privacy, edit rng: Rng) -> Outcome {
@@ -50,16 +49,15 @@ fn audit_many_times(claimed: Privacy, edit rng: Rng) -> Outcome {
   Outcome { alarms, distinct_audits: last_outputs.size }
 }
 
-fn main() -> u8 {
+fn main() {
   var rng = random.new(1)
   for claimed in claims {
     Outcome { alarms, distinct_audits } = audit_many_times(claimed, edit rng)
     Console.print("{claimed}: {alarms} false alarms in {distinct_audits} distinct audits")
-    if alarms > most_allowed or distinct_audits < audits { return 1 }
+    confirm(alarms <= most_allowed, "there are no more false alarms than the confidence allows")
+    confirm(distinct_audits == audits, "no audit repeated another")
 
     // With no alarms at all, the audits weren't near enough to the claim to test the bound.
-    if alarms == 0 { return 1 }
+    confirm(alarms > 0, "there are some false alarms")
   }
-
-  0
 }

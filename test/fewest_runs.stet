@@ -2,6 +2,7 @@
 // detection limit never falls as the runs grow. That isn't a given, since the allowance for
 // rounding grows too. A test with this many bounds would use up the steps of the generated calls.
 import /leakage { detection_limit }
+import ./helpers { confirm }
 
 const trillion = 1_000_000_000_000
 
@@ -29,15 +30,12 @@ fn stays_high(delta: F64, confidence: F64) -> Bool {
   beyond.all(runs => detection_limit(runs, delta, confidence) >= at_a_trillion)
 }
 
-fn main() -> u8 {
-  var failures = 0
+fn main() {
   for delta in [0.0, 1e-9, 0.5, 0.999_999] {
     for confidence in [1e-300, 0.5, 0.99, F64(1.0).nextafter(0.0)] {
-      if never_falls(delta, confidence) and stays_high(delta, confidence) { continue }
-      Console.print("the limit falls, with a delta of {delta} and a confidence of {confidence}")
-      failures += 1
+      settings = "a delta of {delta} and a confidence of {confidence}"
+      confirm(never_falls(delta, confidence), "the limit never falls, with {settings}")
+      confirm(stays_high(delta, confidence), "the limit stays high, with {settings}")
     }
   }
-
-  if failures == 0 { 0 } else { 1 }
 }

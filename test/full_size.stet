@@ -3,21 +3,12 @@
 // cut short.
 import noise_audit { Limits, Options, Privacy, Report, audit }
 import random { Rng }
+import ./helpers { confirm }
 
 const defaults = Options {}
 
 // What one call was given, and what it returned.
 data Call { fingerprint: u64, first_draw: u64, output: F64 }
-
-type Mismatch { expected: Text }
-
-Mismatch is Shown {
-  fn text(self) -> Text { "expected that {@expected}" }
-}
-
-fn confirm(holds: Bool, expected: Str) {
-  if not holds { fail Mismatch { expected } }
-}
 
 fn fingerprint(records: [F64]) -> u64 {
   var hash = u64(records.size)

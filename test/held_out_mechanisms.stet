@@ -3,6 +3,7 @@
 import math { pi }
 import noise_audit { Limits, Options, Privacy, Report, audit }
 import random { Rng }
+import ./helpers { exponential, laplace }
 import ./seeds { Target }
 
 const unbounded = F64.infinity()
@@ -39,10 +40,6 @@ table Mechanism.useful_share(self) -> F64 {
   else             => 0.9
 }
 
-fn exponential(edit rng: Rng) -> F64 { -(1.0 - rng.float()).ln() }
-
-fn laplace(edit rng: Rng) -> F64 { exponential(edit rng) - exponential(edit rng) }
-
 fn cauchy(edit rng: Rng) -> F64 { (pi * (rng.float() - 0.5)).tan() }
 
 fn logistic(edit rng: Rng) -> F64 { (exponential(edit rng) / exponential(edit rng)).ln() }
@@ -65,13 +62,13 @@ fn Mechanism.run(self, records: [F64], edit rng: Rng) -> F64 {
     :uniform_noise => records.sum() + 200.0 * rng.float()
     // Keeping away from the true sum leaves a narrow hole there.
     :never_near => {
-      noise = laplace(edit rng)
+      noise = laplace(1.0, edit rng)
       records.sum() + noise + if noise < 0.0 { -0.01 } else { 0.01 }
     }
-    :rounded_payroll => ((records.sum() + 400.0 * laplace(edit rng)) / 10.0).round() * 10.0
+    :rounded_payroll => ((records.sum() + laplace(400.0, edit rng)) / 10.0).round() * 10.0
     // A lone record shows with a chance of 0.009, which delta covers.
     :hides_small_counts => {
-      count = F64(records.size) + laplace(edit rng)
+      count = F64(records.size) + laplace(1.0, edit rng)
       if records.is_empty() or count < 5.0 { F64.nan() } else { count }
     }
     :five_way_answer => {
@@ -85,9 +82,9 @@ fn Mechanism.run(self, records: [F64], edit rng: Rng) -> F64 {
         if rng.chance(0.5) { total += record }
       }
 
-      total + 0.5 * laplace(edit rng)
+      total + laplace(0.5, edit rng)
     }
-    :noisy_maximum => (records.max() else 0.0) + 0.5 * laplace(edit rng)
+    :noisy_maximum => (records.max() else 0.0) + laplace(0.5, edit rng)
   }
 }
 
@@ -110,7 +107,7 @@ fn Mechanism.audited(self, edit rng: Rng) -> Report {
   audit((records, edit noise) => @run(records, edit noise), claimed, @limits(), edit rng, options)
 }
 
-fn main() -> u8 {
+fn main() {
   targets = Mechanism.all.map(mechanism => {
     Target {
       name: mechanism.name,

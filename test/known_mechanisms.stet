@@ -2,6 +2,7 @@
 // under the truth, and near enough to it to be useful. The search was tuned on these.
 import noise_audit { Limits, Options, Privacy, Report, audit }
 import random { Rng }
+import ./helpers { geometric, laplace }
 import ./seeds { Target }
 
 const unbounded = F64.infinity()
@@ -25,19 +26,13 @@ table Mechanism     | delta: F64 | useful: F64 | truth: F64 {
   noise_from_data   | 0.0        | 3.0         | unbounded
 }
 
-fn laplace(scale: F64, edit rng: Rng) -> F64 {
-  scale * ((1.0 - rng.float()).ln() - (1.0 - rng.float()).ln())
-}
-
-fn geometric(edit rng: Rng) -> F64 { (-(1.0 - rng.float()).ln()).floor() }
-
 fn Mechanism.run(self, records: [F64], edit rng: Rng) -> F64 {
   size = F64(records.size)
   match self {
     :laplace_sum => records.sum() + laplace(1.0, edit rng)
     :ten_percent_short => records.sum() + laplace(1.0 / 1.1, edit rng)
     :faint_laplace => records.sum() + laplace(20.0, edit rng)
-    :geometric_count => size + geometric(edit rng) - geometric(edit rng)
+    :geometric_count => size + geometric(1.0, edit rng) - geometric(1.0, edit rng)
     :randomized_bit => {
       is_truthful = rng.chance(1.0 / (1.0 + F64(-1.0).exp()))
       if is_truthful { records[0] } else { 1.0 - records[0] }
@@ -75,7 +70,7 @@ fn Mechanism.audited(self, edit rng: Rng) -> Report {
   audit((records, edit noise) => @run(records, edit noise), claimed, limits, edit rng, @options())
 }
 
-fn main() -> u8 {
+fn main() {
   targets =
     Mechanism.all.map(each => Target { name: each.name, useful: each.useful, truth: each.truth })
   seeds.try_all(targets, (at, edit rng) => Mechanism.all[at].audited(edit rng))

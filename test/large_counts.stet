@@ -5,6 +5,7 @@
 // claims are tried, which `stet test --thorough` reports as runs that ended early. A test of such
 // counts would use up the steps of the other generated calls too, so they're tried here.
 import /leakage { Counts, lower_bound }
+import ./helpers { confirm }
 
 const million = 1_000_000
 const billion = 1_000 * million
@@ -33,19 +34,16 @@ fn follows_the_ratio(runs: Int, hits: Int) -> Bool {
   equal == 0.0 and 0.693 < doubled < F64(2.0).ln()
 }
 
-fn main() -> u8 {
-  var failures = 0
+fn main() {
   for ((runs, first_hits, second_hits), delta, confidence, exact, tolerance) in references {
     bound = lower_bound(Counts { runs, first_hits, second_hits }, delta, confidence)
     Console.print("{runs} runs: {bound}, wanted just under {exact}")
-    if not (exact - tolerance <= bound <= exact) { failures += 1 }
+    confirm(exact - tolerance <= bound <= exact, "the bound is just under the exact one")
   }
 
   for runs in [30 * million, 1 << 32, 1 << 40, Int.max_value()] {
     for hits in [runs / 100, runs / 2, runs - runs / 100] {
-      if not follows_the_ratio(runs, hits) { failures += 1 }
+      confirm(follows_the_ratio(runs, hits), "the bound follows the ratio of the hits")
     }
   }
-
-  if failures == 0 { 0 } else { 1 }
 }

@@ -3,6 +3,7 @@
 // the leaky one would pass.
 import noise_audit { Limits, Options, Privacy, Report, audit }
 import random { Rng }
+import ./helpers { laplace }
 import ./seeds { Target }
 
 const options = Options { sizes: [1_000], search_runs: 200_000, confirming_runs: 20_000 }
@@ -12,9 +13,7 @@ const scales = [1.0, 0.5]
 
 fn audited(scale: F64, edit rng: Rng) -> Report {
   audit(
-    (records, edit noise) => {
-      records.sum() + scale * ((1.0 - noise.float()).ln() - (1.0 - noise.float()).ln())
-    },
+    (records, edit noise) => records.sum() + laplace(scale, edit noise),
     Privacy { epsilon: 1.0 },
     Limits { low: 0.0, high: 1.0 },
     edit rng,
@@ -22,7 +21,7 @@ fn audited(scale: F64, edit rng: Rng) -> Report {
   )
 }
 
-fn main() -> u8 {
+fn main() {
   targets =
     scales.map(scale => Target { name: "scale {scale}", useful: 0.9 / scale, truth: 1.0 / scale })
   seeds.try_all(targets, (at, edit rng) => audited(scales[at], edit rng))

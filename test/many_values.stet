@@ -2,6 +2,7 @@
 // of the pairs would take minutes here.
 import noise_audit { Limits, Options, Privacy, Report, SettingError, audit }
 import random
+import ./helpers { confirm, laplace, whole_numbers }
 
 // The function only leaks through a record of 77.
 fn audit_values(count: Int, search_runs: Int) -> Report {
@@ -11,7 +12,7 @@ fn audit_values(count: Int, search_runs: Int) -> Report {
     Privacy { epsilon: 1.0 },
     Limits { low: 0.0, high: 1_000_000.0, whole_numbers: true },
     edit rng,
-    Options { neighbors: :replace, values: List.filled_by(count, at => F64(at + 1)), search_runs },
+    Options { neighbors: :replace, values: whole_numbers(1, count), search_runs },
   )
 }
 
@@ -23,9 +24,7 @@ fn is_refused_for_memory(count: Int) -> Bool {
 fn pairs_tried(high: F64, values: List<F64>) -> Int {
   var rng = random.new(1)
   report = audit(
-    (records, edit noise) => {
-      F64(records.size) + (1.0 - noise.float()).ln() - (1.0 - noise.float()).ln()
-    },
+    (records, edit noise) => F64(records.size) + laplace(1.0, edit noise),
     Privacy { epsilon: 1.0 },
     Limits { low: 0.0, high },
     edit rng,
@@ -43,16 +42,16 @@ fn pairs_tried(high: F64, values: List<F64>) -> Int {
 
 fn main() {
   start = Clock.monotonic()
-  if not is_refused_for_memory(100_000) { panic("100,000 values weren't refused for memory") }
-  if Clock.monotonic() - start > 1s { panic("the refusal took over a second") }
+  confirm(is_refused_for_memory(100_000), "100,000 values are refused for memory")
+  confirm(Clock.monotonic() - start <= 1s, "the refusal takes at most a second")
 
   report = audit_values(100, 5_000_000)
   Console.print("{report}")
-  if report.verdict is :no_violation_found { panic("the leak was missed") }
+  confirm(report.verdict is :violation, "the leak is found")
 
-  whole = List.filled_by(1_600, at => F64(at + 1))
-  if pairs_tried(1_600.0, whole) != 1_280_800 { panic("whole numbers gave the wrong pairs") }
+  whole = whole_numbers(1, 1_600)
+  confirm(pairs_tried(1_600.0, whole) == 1_280_800, "whole numbers give all their pairs")
 
   powers = List.filled_by(1_600, at => F64(2.0).powi(at - 800))
-  if pairs_tried(F64(2.0).powi(800), powers) != 1_282_401 { panic("powers gave the wrong pairs") }
+  confirm(pairs_tried(F64(2.0).powi(800), powers) == 1_282_401, "powers give all their pairs")
 }

@@ -1,6 +1,7 @@
 // Audits noisy functions whose leaks only show with the caller's own values or datasets.
 import noise_audit { Limits, Options, Privacy, Report, audit }
 import random { Rng }
+import ./helpers { confirm, laplace, whole_numbers }
 import ./seeds { Target }
 
 const short = Options { sizes: [], search_runs: 200_000, confirming_runs: 20_000 }
@@ -18,7 +19,7 @@ data Trial {
 }
 
 fn trials() -> List<Trial> {
-  every_age = Options { values: List.filled_by(101, age => F64(age)) }
+  every_age = Options { values: whole_numbers(0, 100) }
   top_tenth = List.filled_by(100, at => if at < 90 { 0.0 } else { 100.0 })
   long = List.filled_by(1_000, at => F64(at % 101))
   [
@@ -67,7 +68,7 @@ fn Trial.audited(self, edit rng: Rng) -> Report {
         :percentile => records.sorted()[90]
       }
 
-      exact + @scale * ((1.0 - noise.float()).ln() - (1.0 - noise.float()).ln())
+      exact + laplace(@scale, edit noise)
     },
     Privacy { epsilon: 1.0 },
     Limits { low: 0.0, high: 100.0, whole_numbers: true },
@@ -75,7 +76,7 @@ fn Trial.audited(self, edit rng: Rng) -> Report {
     @options,
   )
 
-  if not @is_described_by(report) { panic("{@target.name} has the wrong report:\n{report}") }
+  confirm(@is_described_by(report), "this report fits {@target.name}:\n{report}")
   report
 }
 
@@ -91,7 +92,7 @@ fn Trial.is_described_by(self, report: Report) -> Bool {
   @mechanism is :percentile or (removal?.cut(' ').0.to_float() is some(age) and is_counted(age))
 }
 
-fn main() -> u8 {
+fn main() {
   all = trials()
   seeds.try_all(all.map(trial => trial.target), (at, edit rng) => all[at].audited(edit rng))
 }

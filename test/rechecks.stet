@@ -2,13 +2,10 @@
 // rechecks.
 import noise_audit { Limits, Options, Privacy, Report, audit, recheck }
 import random { Rng }
-
-fn confirm(holds: Bool, expected: Str) {
-  if not holds { panic("expected that {expected}") }
-}
+import ./helpers { confirm, laplace }
 
 fn noisy_sum(records: [F64], scale: F64, edit rng: Rng) -> F64 {
-  records.sum() + scale * ((1.0 - rng.float()).ln() - (1.0 - rng.float()).ln())
+  records.sum() + laplace(scale, edit rng)
 }
 
 fn recheck_sum(scale: F64, earlier: Report, edit rng: Rng, runs: Int? = none) -> Report {

@@ -2,14 +2,15 @@
 // script itself.
 import noise_audit { Report }
 import random { Rng }
+import ./helpers { confirm }
 
 const usual_seeds = 3
 
 // A mechanism's true epsilon is at most `truth`, and an audit should show at least `useful`.
 pub data Target { name: Text, useful: F64, truth: F64 }
 
-// Returns a script's exit code. The script's argument, if it has one, is the number of seeds.
-pub fn try_all<E>(targets: [Target], audit_at: fn(Size, edit Rng) -> Report fails E) -> u8 {
+// The script's argument, if it has one, is the number of seeds.
+pub fn try_all<E>(targets: [Target], audit_at: fn(Size, edit Rng) -> Report fails E) {
   var reports = List.filled(targets.size, List<Report>())
   for seed in 1..=seed_count() {
     var rng = random.new(seed)
@@ -21,7 +22,7 @@ pub fn try_all<E>(targets: [Target], audit_at: fn(Size, edit Rng) -> Report fail
     if not target.is_met_by(reports[at]) { failures += 1 }
   }
 
-  if failures == 0 { 0 } else { 1 }
+  confirm(failures == 0, "every target is met")
 }
 
 fn seed_count() -> Int {

@@ -1,13 +1,10 @@
 // Tests `values` and `datasets`, as a user of the package sees them.
 import noise_audit { Limits, Neighbors, Options, Pair, Privacy, Report, SettingError, audit }
 import random
+import /test/helpers { whole_numbers }
 
 const claimed = Privacy { epsilon: 1.0 }
 const ages = Limits { low: 0.0, high: 100.0, whole_numbers: true }
-
-fn whole_numbers(low: Int, high: Int) -> List<F64> {
-  List.filled_by(high - low + 1, at => F64(low + at))
-}
 
 fn audit_age_count(options: Options) -> Report {
   var rng = random.new(1)
