@@ -1,10 +1,5 @@
 import ./test/helpers { laplace }
-
-const claimed = Privacy { epsilon: 1.0 }
-const unit = Limits { low: 0.0, high: 1.0 }
-const quick = Options { sizes: [1, 4], search_runs: 30_000, confirming_runs: 4_000 }
-
-type Broken {}
+import ./tests/common { Broken, claimed, fewest_search_runs, quick, refusal, unit }
 
 // The true epsilon is 1 / scale.
 fn audit_sum(scale: F64, seed: u64 = 1) -> Report {
@@ -315,45 +310,27 @@ test "the function's failure stops the audit" {
   expect audit((_, edit _) => fail Broken {}, claimed, unit, edit rng) fails Broken {}
 }
 
-fn audit_unrun(privacy: Privacy, limits: Limits, options: Options) -> Report {
-  var rng = random.new(1)
-  audit((_, edit _) => fail Broken {}, privacy, limits, edit rng, options)
-}
-
 test "a bad setting is refused before any run" {
   bad = each(-0.1, F64.nan(), F64.infinity())
-  expect audit_unrun(Privacy { epsilon: bad }, unit, quick) fails SettingError.epsilon
-  expect audit_unrun(Privacy { epsilon: 1.0, delta: bad }, unit, quick) fails SettingError.delta
-  expect audit_unrun(claimed, Limits { low: 0.0, high: bad }, quick) fails SettingError.limits
-  expect audit_unrun(claimed, unit, Options { confidence: bad }) fails SettingError.confidence
+  expect refusal(quick, Privacy { epsilon: bad }) == :epsilon
+  expect refusal(quick, Privacy { epsilon: 1.0, delta: bad }) == :delta
+  expect refusal(quick, limits: Limits { low: 0.0, high: bad }) == :limits
+  expect refusal(Options { confidence: bad }) == :confidence
 }
 
 test "a setting that's just out of range is refused" {
-  expect audit_unrun(Privacy { epsilon: 1.0, delta: 1.0 }, unit, quick) fails SettingError.delta
-  expect audit_unrun(claimed, unit, Options {
-    confidence: each(0.0, 1.0),
-  }) fails SettingError.confidence
-
-  expect audit_unrun(claimed, unit, Options { sizes: [] }) fails SettingError.sizes
-  expect audit_unrun(claimed, unit, Options { sizes: [3, 0] }) fails SettingError.sizes
-  expect audit_unrun(claimed, unit, Options {
-    confirming_runs: 0,
-  }) fails SettingError.confirming_runs
-
-  expect audit_unrun(claimed, unit, Options {
-    sizes: [1],
-    search_runs: 5,
-  }) fails SettingError.too_few_search_runs(6)
-
-  expect audit_unrun(
-    claimed,
-    Limits { low: 1.0, high: 1.0 },
-    Options { neighbors: :replace },
-  ) fails SettingError.nothing_to_replace
+  expect refusal(quick, Privacy { epsilon: 1.0, delta: 1.0 }) == :delta
+  expect refusal(Options { confidence: each(0.0, 1.0) }) == :confidence
+  expect refusal(Options { sizes: [] }) == :sizes
+  expect refusal(Options { sizes: [3, 0] }) == :sizes
+  expect refusal(Options { confirming_runs: 0 }) == :confirming_runs
+  expect refusal(Options { sizes: [1], search_runs: 5 }) == :too_few_search_runs(6)
+  expect refusal(Options { neighbors: :replace }, limits: Limits { low: 1.0, high: 1.0 })
+    == :nothing_to_replace
 }
 
 test "a size that no memory could hold is refused" {
-  expect audit_unrun(claimed, unit, Options { sizes: [Int.max_value()] }) fails SettingError
+  expect refusal(Options { sizes: [Int.max_value()] }) is not none
 }
 
 type Huge = Int where it >= 1 << 40
@@ -366,18 +343,16 @@ test "any setting that no memory could hold is refused" (huge: Huge, search_runs
     Options { sizes: List.filled_by(1_000, at => huge / 1_000_000 + at), search_runs },
   )
 
-  expect audit_unrun(claimed, unit, options) fails SettingError
+  expect refusal(options) is not none
 }
 
 const only_sizes = FilledLists { sizes: true, values: false, datasets: false }
 
 test "the memory that a refusal names is enough, and a byte less isn't" {
   needed = 700 * (1 + 4) + 32 * 30_000
-  expect audit_unrun(claimed, unit, Options { ..quick, memory_limit: needed }) fails Broken {}
-  expect audit_unrun(claimed, unit, Options {
-    ..quick,
-    memory_limit: needed - 1,
-  }) fails SettingError.too_much_memory(needed, only_sizes)
+  expect refusal(Options { ..quick, memory_limit: needed }) is none
+  expect refusal(Options { ..quick, memory_limit: needed - 1 })
+    == :too_much_memory(needed, only_sizes)
 }
 
 test "a refusal says which setting is wrong, and what would do" {
@@ -400,15 +375,9 @@ test "a refusal says which setting is wrong, and what would do" {
 
 test "the fewest search runs that a refusal asks for are enough, and one fewer isn't" {
   options = Options { neighbors: each(Neighbors.all), search_runs: 0, confirming_runs: 17 }
-  var fewest = 0
-  _ = audit_unrun(claimed, unit, options) catch SettingError(problem) {
-    if problem is :too_few_search_runs(needed) { fewest = needed }
-  }
-
-  expect audit_unrun(claimed, unit, Options {
-    ..options,
-    search_runs: fewest - 1,
-  }) fails SettingError.too_few_search_runs(fewest)
+  fewest = fewest_search_runs(options, unit)
+  expect refusal(Options { ..options, search_runs: fewest - 1 }, limits: unit)
+    == :too_few_search_runs(fewest)
 
   var rng = random.new(1)
   expect audit((_, edit noise) => noise.float(), claimed, unit, edit rng, Options {
@@ -448,18 +417,6 @@ fn audit_exact_sum(privacy: Privacy, options: Options) -> Report {
   audit((records, edit _) => records.sum(), privacy, unit, edit rng, options)
 }
 
-// Returns none if the settings are accepted.
-fn refusal(privacy: Privacy, options: Options) -> SettingError? {
-  _ = audit_unrun(privacy, unit, options) catch e {
-    return match e {
-      SettingError(problem) => problem
-      Broken(_) => none
-    }
-  }
-
-  panic("the function always fails")
-}
-
 test "an audit that no function could fail is refused, with no call and no random number" {
   var rng = random.new(1), expected = random.new(1), calls = 0
   options = each(Options {}, Options { confirming_runs: 862_329 })
@@ -479,7 +436,7 @@ test "an audit that no function could fail is refused, with no call and no rando
 
 test "that refusal gives the runs that would do, and rounds the detection limit down" {
   (confirming_runs, limit) = each((250_000, "10.761"), (862_329, "11.999"), (1, "0"))
-  problem = refusal(Privacy { epsilon: 12.0 }, Options { confirming_runs }) else panic("refused")
+  problem = refusal(Options { confirming_runs }, Privacy { epsilon: 12.0 }) else panic("refused")
   expect "{problem}"
     == "confirming_runs has to be at least 862,330 for this claim, since the runs that were asked "
       + "for can't show an epsilon above {limit}"
@@ -513,34 +470,31 @@ test "a claim just under the detection limit is judged, and one that equals it i
   expect found.verdict is :violation
 
   limit = found.detection_limit
-  expect refusal(Privacy { epsilon: limit }, Options {}) == :too_few_confirming_runs(250_001, limit)
-  expect refusal(Privacy { epsilon: limit.nextafter(0.0) }, Options {}) is none
+  expect refusal(Options {}, Privacy { epsilon: limit }) == :too_few_confirming_runs(250_001, limit)
+  expect refusal(Options {}, Privacy { epsilon: limit.nextafter(0.0) }) is none
 }
 
 test "a claim that's too large to test is refused with no number" {
   options = Options { confirming_runs: each(1, 250_000, Int.max_value()) }
-  problem = refusal(Privacy { epsilon: each(50.0, 1e308) }, options) else panic("refused")
+  problem = refusal(options, Privacy { epsilon: each(50.0, 1e308) }) else panic("refused")
   expect problem is :too_large_to_test
   expect not "{problem}".bytes.any(byte => byte.is_digit())
 }
 
 test "a caller may ask for more runs than a refusal would name" {
   privacy = Privacy { epsilon: 27.0 }
-  expect refusal(privacy, Options { confirming_runs: 1_000_000_000_000 }) == :too_large_to_test
-  expect refusal(privacy, Options { confirming_runs: 10_000_000_000_000 }) is none
+  expect refusal(Options { confirming_runs: 1_000_000_000_000 }, privacy) == :too_large_to_test
+  expect refusal(Options { confirming_runs: 10_000_000_000_000 }, privacy) is none
 }
 
 test "a setting that's bad in another way keeps its own error" {
   privacy = Privacy { epsilon: each(12.0, 50.0) }
-  expect refusal(privacy, Options { sizes: [] }) == :sizes
-  expect refusal(privacy, Options { confirming_runs: 0 }) == :confirming_runs
-  expect refusal(privacy, Options { search_runs: 1 }) is some(:too_few_search_runs(_))
-  expect refusal(privacy, Options { memory_limit: 0 }) is some(:too_much_memory(_, _))
-  expect audit_unrun(
-    privacy,
-    Limits { low: 1.0, high: 1.0 },
-    Options { neighbors: :replace },
-  ) fails SettingError.nothing_to_replace
+  expect refusal(Options { sizes: [] }, privacy) == :sizes
+  expect refusal(Options { confirming_runs: 0 }, privacy) == :confirming_runs
+  expect refusal(Options { search_runs: 1 }, privacy) is some(:too_few_search_runs(_))
+  expect refusal(Options { memory_limit: 0 }, privacy) is some(:too_much_memory(_, _))
+  expect refusal(Options { neighbors: :replace }, privacy, Limits { low: 1.0, high: 1.0 })
+    == :nothing_to_replace
 }
 
 type Tenths = Int where 0 <= it <= 40
@@ -555,9 +509,9 @@ test "whenever there's a report, some function fails the audit" (tenths: Tenths,
     confirming_runs: 1 + Int(more_runs),
   }
 
-  if refusal(privacy, options) is some(:too_few_confirming_runs(fewest, _)) {
+  if refusal(options, privacy) is some(:too_few_confirming_runs(fewest, _)) {
     expect fewest > options.confirming_runs
-    expect refusal(privacy, Options { ..options, confirming_runs: fewest - 1 }) is not none
+    expect refusal(Options { ..options, confirming_runs: fewest - 1 }, privacy) is not none
     options.confirming_runs = fewest
   }
 

@@ -1,9 +1,9 @@
 // Tests that it doesn't matter where a size or a dataset is listed, as a user of the package sees
 // it. In these audits, the search's first round scores every pair alike.
-import noise_audit { Limits, Neighbors, Options, Privacy, Report, audit }
+import noise_audit { Limits, Neighbors, Options, audit }
 import random
+import ./common { claimed, fewest_search_runs }
 
-const claimed = Privacy { epsilon: 1.0 }
 const limits = Limits { low: 0.0, high: 8.0 }
 
 // No two of these sizes share a dataset. Each of my datasets has a mark of its own, twice over, so
@@ -23,18 +23,6 @@ fn origin_of(records: [F64]) -> Int {
 
 // This differs between the two datasets of any pair.
 fn exact_answer(records: [F64]) -> F64 { F64(records.size) + records.sum() }
-
-fn fewest_search_runs(options: Options) -> Int {
-  var rng = random.new(1)
-  _ = audit((_, edit _) => 0.0, claimed, limits, edit rng, Options {
-    ..options,
-    search_runs: 0,
-  }) catch problem {
-    if problem is :too_few_search_runs(fewest) { return fewest }
-  }
-
-  panic("it needs some runs")
-}
 
 type MoreRecords = Int where 0 <= it <= 40
 type Lengths = List<MoreRecords> where it.size <= 3
@@ -57,7 +45,7 @@ test "the one size or dataset with no noise is found, whatever else is listed, a
 
   rng.shuffle(edit options.sizes)
   rng.shuffle(edit options.datasets)
-  options.search_runs = first_runs * fewest_search_runs(options)
+  options.search_runs = first_runs * fewest_search_runs(options, limits)
 
   leaky = rng.below(sizes.size + lengths.size)
   var latest = List<F64>(), in_a_row = 0
@@ -127,7 +115,7 @@ test "a function with no noise anywhere gets a pair of mine, if one shows the le
     confirming_runs: 20,
   }
 
-  options.search_runs = first_runs * fewest_search_runs(options)
+  options.search_runs = first_runs * fewest_search_runs(options, limits)
 
   // NaN every time is no noise either.
   var rng = random.new(seed)

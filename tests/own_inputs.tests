@@ -1,10 +1,8 @@
 // Tests `values` and `datasets`, as a user of the package sees them.
-import noise_audit { Limits, Neighbors, Options, Pair, Privacy, Report, SettingError, audit }
+import noise_audit { Limits, Neighbors, Options, Pair, Privacy, Report, audit }
 import random
 import /test/helpers { whole_numbers }
-
-const claimed = Privacy { epsilon: 1.0 }
-const ages = Limits { low: 0.0, high: 100.0, whole_numbers: true }
+import ./common { ages, claimed, refusal }
 
 fn audit_age_count(options: Options) -> Report {
   var rng = random.new(1)
@@ -15,17 +13,6 @@ fn audit_age_count(options: Options) -> Report {
     edit rng,
     options,
   )
-}
-
-// Returns why the audit is refused, having checked that it made no call and took no random number.
-fn refusal(options: Options, privacy: Privacy = claimed, limits: Limits = ages) -> SettingError {
-  var rng = random.new(1), untouched = random.new(1)
-  _ = audit((_, edit _) => panic("it was called"), privacy, limits, edit rng, options) catch e {
-    if rng.next() != untouched.next() { panic("it took a random number") }
-    return e
-  }
-
-  panic("it wasn't refused")
 }
 
 test "the age count passes with the usual values, even if I list them" {
@@ -56,7 +43,7 @@ test "the fewest search runs count the pairs that my values add" {
 
 test "the first value that my limits don't allow is refused, and named" {
   bad = each(20.5, F64.nan(), -1.0, 101.0, F64.infinity())
-  problem = refusal(Options { values: [20.0, bad, -2.0] })
+  problem = refusal(Options { values: [20.0, bad, -2.0] }) else panic("refused")
   expect problem == :bad_value(1)
   expect "{problem}" == "values[1] isn't a record that the limits allow"
 }
@@ -64,14 +51,15 @@ test "the first value that my limits don't allow is refused, and named" {
 const bad_datasets = Options { datasets: [[1.0, 2.0], [4.0, 5.0, 101.0, -1.0]] }
 
 test "the first record that my limits don't allow is refused, and named" {
-  problem = refusal(bad_datasets)
+  problem = refusal(bad_datasets) else panic("refused")
   expect problem == :bad_record(1, 2)
   expect "{problem}" == "datasets[1][2] isn't a record that the limits allow"
   expect refusal(Options { datasets: [[7.0, each(0.5, F64.nan())]] }) == :bad_record(0, 1)
 }
 
 test "an empty dataset has no record to replace" {
-  problem = refusal(Options { neighbors: :replace, datasets: [[1.0], [], [-1.0]] })
+  problem =
+    refusal(Options { neighbors: :replace, datasets: [[1.0], [], [-1.0]] }) else panic("refused")
   expect problem == :empty_dataset(1)
   expect "{problem}" == "datasets[1] is empty, so it has no record to replace"
   expect refusal(Options { neighbors: :replace, datasets: [[-1.0], []] }) == :bad_record(0, 0)
@@ -172,7 +160,7 @@ test "the text names my dataset and its neighbor, in the order of the report's p
 test "too many values are refused for memory, before their pairs are built" {
   limits = Limits { low: 0.0, high: 1_000_000.0, whole_numbers: true }
   options = Options { neighbors: :replace, values: whole_numbers(1, 100_000) }
-  expect refusal(options, limits: limits) is :too_much_memory(_, _)
+  expect refusal(options, limits: limits) is some(:too_much_memory(_, _))
 }
 
 test "a long dataset is refused for memory, if it has many neighbors" {
@@ -182,12 +170,12 @@ test "a long dataset is refused for memory, if it has many neighbors" {
     datasets: [List.filled(100_000, 7.0)],
   }
 
-  expect refusal(options) is :too_much_memory(_, _)
+  expect refusal(options) is some(:too_much_memory(_, _))
 }
 
 test "a refusal for memory names my values, and names sizes only if I gave some" {
   many_values = Options { neighbors: :replace, sizes: [1], values: whole_numbers(1, 1_600) }
-  expect "{refusal(many_values, limits: Limits { low: 0.0, high: 1_600.0 })}"
+  expect refusal(many_values, limits: Limits { low: 0.0, high: 1_600.0 })?.text()
     == "these sizes, values and search_runs might need 9098796412 bytes, "
       + "which is more than memory_limit"
 
@@ -200,7 +188,7 @@ test "a refusal for memory names my values, and names sizes only if I gave some"
     (Options { ..mine, values: [20.0], sizes: usual.sizes }, "sizes, values, datasets", 64_128_524),
   )
 
-  expect "{refusal(options, limits: Limits { low: 0.0, high: 100.0 })}"
+  expect refusal(options, limits: Limits { low: 0.0, high: 100.0 })?.text()
     == "these {names} and search_runs might need {bytes} bytes, which is more than memory_limit"
 }
 
@@ -228,7 +216,7 @@ test "a refusal for memory names every list that I filled, and none that's empty
     return
   }
 
-  text = "{refusal(options)}"
+  text = refusal(options)?.text() else panic("refused")
   for (name, count) in [
     ("sizes", size_count),
     ("values", value_count),
@@ -251,11 +239,11 @@ test "the memory and the search runs that refusals name are enough for my pairs"
     datasets: [[20.0, 30.0]],
   }
 
-  :too_much_memory(bytes, filled) = refusal(options) else panic("it needs some memory")
+  some(:too_much_memory(bytes, filled)) = refusal(options) else panic("it needs some memory")
   expect refusal(Options { ..options, memory_limit: Int(bytes) - 1 })
     == :too_much_memory(bytes, filled)
   options.memory_limit = Int(bytes)
 
-  :too_few_search_runs(fewest) = refusal(options) else panic("it needs more runs")
+  some(:too_few_search_runs(fewest)) = refusal(options) else panic("it needs more runs")
   expect audit_age_count(Options { ..options, search_runs: fewest }).verdict is :violation
 }

@@ -1,10 +1,7 @@
 // Tests `recheck`, as a user of the package sees it.
-import noise_audit { Counts, Limits, Options, Privacy, Report, SettingError, audit, recheck }
+import noise_audit { Counts, Limits, Options, Privacy, Report, audit, recheck }
 import random { Rng }
-
-const claimed = Privacy { epsilon: 1.0 }
-
-type Broken {}
+import ./common { Broken, claimed, recheck_refusal, unit }
 
 fn young_adults(ages: [F64], edit _rng: Rng) -> F64 { F64(ages.count(age => 18.0 <= age <= 25.0)) }
 
@@ -60,23 +57,11 @@ test "another function is judged by the same range, with the pair in the same or
   }
 }
 
-// Returns none if the runs are accepted. Checks that a refusal took no random number.
-fn refusal(found: Report, runs: Int) -> SettingError? {
-  var rng = random.new(1), untouched = random.new(1)
-  _ = recheck((_, edit _) => fail Broken {}, found, edit rng, runs) catch e {
-    SettingError(problem) = e else return none
-    if rng.next() != untouched.next() { panic("it took a random number") }
-    return problem
-  }
-
-  panic("the function always fails")
-}
-
 test "too few runs are refused, with no call and no random number" {
   (found, left) = age_report()
-  for runs in [0, -1, Int.min_value()] { expect refusal(found, runs) == :confirming_runs }
-  expect refusal(found, 16) is some(:too_few_confirming_runs(17, _))
-  expect refusal(found, Int.max_value()) is none
+  for runs in [0, -1, Int.min_value()] { expect recheck_refusal(found, runs) == :confirming_runs }
+  expect recheck_refusal(found, 16) is some(:too_few_confirming_runs(17, _))
+  expect recheck_refusal(found, Int.max_value()) is none
 
   var rng = copy left
   again = recheck(young_adults, found, edit rng, 17)
@@ -84,7 +69,6 @@ test "too few runs are refused, with no call and no random number" {
 }
 
 const small = Options { sizes: [1], search_runs: 600, confirming_runs: 1_000 }
-const unit = Limits { low: 0.0, high: 1.0 }
 
 fn exact_sum(records: [F64], edit _rng: Rng) -> F64 { records.sum() }
 
@@ -102,7 +86,7 @@ test "any number of runs gets the error, or the bound, that an audit would give 
     ..options,
     confirming_runs: runs,
   }) catch problem {
-    expect refusal(found, runs) == problem
+    expect recheck_refusal(found, runs) == problem
     return
   }
 
