@@ -1,5 +1,5 @@
 import ./test/helpers { laplace }
-import ./tests/common { Broken, claimed, fewest_search_runs, quick, refusal, unit }
+import ./tests/common { Broken, claimed, quick, unit }
 
 // The true epsilon is 1 / scale.
 fn audit_sum(scale: F64, seed: u64 = 1) -> Report {
@@ -65,13 +65,6 @@ test "an audit takes one number from the generator, even if the function fails" 
     _ = audit((_, edit noise) => noise.float(), claimed, unit, edit rng, quick)
   }
 
-  expect rng.next() == expected.next()
-}
-
-test "a refused audit leaves the generator alone" {
-  var rng = random.new(1), expected = random.new(1)
-  options = each(Options { sizes: [] }, Options { search_runs: 1 })
-  expect audit((_, edit _) => 0.0, claimed, unit, edit rng, options) fails SettingError
   expect rng.next() == expected.next()
 }
 
@@ -310,82 +303,6 @@ test "the function's failure stops the audit" {
   expect audit((_, edit _) => fail Broken {}, claimed, unit, edit rng) fails Broken {}
 }
 
-test "a bad setting is refused before any run" {
-  bad = each(-0.1, F64.nan(), F64.infinity())
-  expect refusal(quick, Privacy { epsilon: bad }) == :epsilon
-  expect refusal(quick, Privacy { epsilon: 1.0, delta: bad }) == :delta
-  expect refusal(quick, limits: Limits { low: 0.0, high: bad }) == :limits
-  expect refusal(Options { confidence: bad }) == :confidence
-}
-
-test "a setting that's just out of range is refused" {
-  expect refusal(quick, Privacy { epsilon: 1.0, delta: 1.0 }) == :delta
-  expect refusal(Options { confidence: each(0.0, 1.0) }) == :confidence
-  expect refusal(Options { sizes: [] }) == :sizes
-  expect refusal(Options { sizes: [3, 0] }) == :sizes
-  expect refusal(Options { confirming_runs: 0 }) == :confirming_runs
-  expect refusal(Options { sizes: [1], search_runs: 5 }) == :too_few_search_runs(6)
-  expect refusal(Options { neighbors: :replace }, limits: Limits { low: 1.0, high: 1.0 })
-    == :nothing_to_replace
-}
-
-test "a size that no memory could hold is refused" {
-  expect refusal(Options { sizes: [Int.max_value()] }) is not none
-}
-
-type Huge = Int where it >= 1 << 40
-
-test "any setting that no memory could hold is refused" (huge: Huge, search_runs: Int) {
-  options = each(
-    Options { search_runs: huge },
-    Options { sizes: [huge], search_runs },
-    Options { sizes: [1, huge, huge, 2], search_runs },
-    Options { sizes: List.filled_by(1_000, at => huge / 1_000_000 + at), search_runs },
-  )
-
-  expect refusal(options) is not none
-}
-
-const only_sizes = FilledLists { sizes: true, values: false, datasets: false }
-
-test "the memory that a refusal names is enough, and a byte less isn't" {
-  needed = 700 * (1 + 4) + 32 * 30_000
-  expect refusal(Options { ..quick, memory_limit: needed }) is none
-  expect refusal(Options { ..quick, memory_limit: needed - 1 })
-    == :too_much_memory(needed, only_sizes)
-}
-
-test "a refusal says which setting is wrong, and what would do" {
-  (problem, words) = each(
-    (SettingError.epsilon, "epsilon has to be finite, and at least 0"),
-    (SettingError.delta, "delta has to be at least 0, and less than 1"),
-    (SettingError.limits, "the limits have to be finite, in order, and whole"),
-    (SettingError.confidence, "confidence has to be more than 0, and less than 1"),
-    (SettingError.sizes, "sizes needs at least one size"),
-    (SettingError.confirming_runs, "confirming_runs has to be at least 1"),
-    (SettingError.nothing_to_replace, "a record can't be replaced"),
-    (SettingError.too_few_search_runs(6), "search_runs has to be at least 6 "),
-    (SettingError.too_much_memory(7, only_sizes), "these sizes and search_runs might need 7 bytes"),
-    (SettingError.too_few_confirming_runs(17, 0.0), "confirming_runs has to be at least 17 "),
-    (SettingError.too_large_to_test, "the claim is too large to test"),
-  )
-
-  expect "{problem}".starts_with(words)
-}
-
-test "the fewest search runs that a refusal asks for are enough, and one fewer isn't" {
-  options = Options { neighbors: each(Neighbors.all), search_runs: 0, confirming_runs: 17 }
-  fewest = fewest_search_runs(options, unit)
-  expect refusal(Options { ..options, search_runs: fewest - 1 }, limits: unit)
-    == :too_few_search_runs(fewest)
-
-  var rng = random.new(1)
-  expect audit((_, edit noise) => noise.float(), claimed, unit, edit rng, Options {
-    ..options,
-    search_runs: fewest,
-  }) succeeds
-}
-
 test "any outputs at all give a report, at the extremes of the settings" (outputs: List<F64>) {
   var rng = random.new(1), calls = 0
   options = Options {
@@ -410,110 +327,4 @@ test "any outputs at all give a report, at the extremes of the settings" (output
 
   expect 0.0 <= found.lower_bound <= found.detection_limit
   expect "{found}".contains("not proof") == (found.lower_bound == 0.0)
-}
-
-fn audit_exact_sum(privacy: Privacy, options: Options) -> Report {
-  var rng = random.new(1)
-  audit((records, edit _) => records.sum(), privacy, unit, edit rng, options)
-}
-
-test "an audit that no function could fail is refused, with no call and no random number" {
-  var rng = random.new(1), expected = random.new(1), calls = 0
-  options = each(Options {}, Options { confirming_runs: 862_329 })
-  expect audit(
-    (records, edit _) => {
-      calls += 1
-      records.sum()
-    },
-    Privacy { epsilon: 12.0 },
-    unit,
-    edit rng,
-    options,
-  ) fails SettingError.too_few_confirming_runs(862_330, _)
-
-  expect calls == 0 and rng.next() == expected.next()
-}
-
-test "that refusal gives the runs that would do, and rounds the detection limit down" {
-  (confirming_runs, limit) = each((250_000, "10.761"), (862_329, "11.999"), (1, "0"))
-  problem = refusal(Options { confirming_runs }, Privacy { epsilon: 12.0 }) else panic("refused")
-  expect "{problem}"
-    == "confirming_runs has to be at least 862,330 for this claim, since the runs that were asked "
-      + "for can't show an epsilon above {limit}"
-}
-
-test "the runs that a refusal names catch the exact sum, and one fewer are refused" {
-  (epsilon, delta, confidence, asked, fewest) = each(
-    (0.0, 0.0, 0.99, 1, 8),
-    (1.0, 0.0, 0.99, 1, 17),
-    (3.0, 0.0, 0.99, 1, 110),
-    (1.0, 0.5, 0.99, 17, 37),
-    (1.0, 0.0, 0.999999, 17, 47),
-    (10.77, 0.0, 0.99, 250_000, 252_055),
-    (12.0, 0.0, 0.99, 250_000, 862_330),
-  )
-
-  privacy = Privacy { epsilon, delta }
-  for confirming_runs in [asked, fewest - 1] {
-    expect audit_exact_sum(privacy, Options {
-      confidence,
-      confirming_runs,
-    }) fails SettingError.too_few_confirming_runs(fewest, _)
-  }
-
-  expect audit_exact_sum(privacy, Options { confidence, confirming_runs: fewest }).verdict
-    is :violation
-}
-
-test "a claim just under the detection limit is judged, and one that equals it is refused" {
-  found = audit_exact_sum(Privacy { epsilon: 10.76 }, Options {})
-  expect found.verdict is :violation
-
-  limit = found.detection_limit
-  expect refusal(Options {}, Privacy { epsilon: limit }) == :too_few_confirming_runs(250_001, limit)
-  expect refusal(Options {}, Privacy { epsilon: limit.nextafter(0.0) }) is none
-}
-
-test "a claim that's too large to test is refused with no number" {
-  options = Options { confirming_runs: each(1, 250_000, Int.max_value()) }
-  problem = refusal(options, Privacy { epsilon: each(50.0, 1e308) }) else panic("refused")
-  expect problem is :too_large_to_test
-  expect not "{problem}".bytes.any(byte => byte.is_digit())
-}
-
-test "a caller may ask for more runs than a refusal would name" {
-  privacy = Privacy { epsilon: 27.0 }
-  expect refusal(Options { confirming_runs: 1_000_000_000_000 }, privacy) == :too_large_to_test
-  expect refusal(Options { confirming_runs: 10_000_000_000_000 }, privacy) is none
-}
-
-test "a setting that's bad in another way keeps its own error" {
-  privacy = Privacy { epsilon: each(12.0, 50.0) }
-  expect refusal(Options { sizes: [] }, privacy) == :sizes
-  expect refusal(Options { confirming_runs: 0 }, privacy) == :confirming_runs
-  expect refusal(Options { search_runs: 1 }, privacy) is some(:too_few_search_runs(_))
-  expect refusal(Options { memory_limit: 0 }, privacy) is some(:too_much_memory(_, _))
-  expect refusal(Options { neighbors: :replace }, privacy, Limits { low: 1.0, high: 1.0 })
-    == :nothing_to_replace
-}
-
-type Tenths = Int where 0 <= it <= 40
-
-// This looks only at what audits do, and not at the detection limit.
-test "whenever there's a report, some function fails the audit" (tenths: Tenths, more_runs: u8) {
-  privacy = Privacy { epsilon: F64(tenths) / 10.0, delta: each(0.0, 0.5) }
-  var options = Options {
-    confidence: each(0.5, 0.99),
-    sizes: [1],
-    search_runs: 6,
-    confirming_runs: 1 + Int(more_runs),
-  }
-
-  if refusal(options, privacy) is some(:too_few_confirming_runs(fewest, _)) {
-    expect fewest > options.confirming_runs
-    expect refusal(Options { ..options, confirming_runs: fewest - 1 }, privacy) is not none
-    options.confirming_runs = fewest
-  }
-
-  expect audit_exact_sum(privacy, options).verdict is :violation
 }

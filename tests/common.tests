@@ -1,4 +1,4 @@
-// The settings that most tests use, and the one way that they look at a refusal.
+// The settings and functions that the tests share, and the one way that they look at a refusal.
 import noise_audit { Limits, Options, Privacy, Report, SettingError, audit, recheck }
 import random { Rng }
 import /test/helpers { confirm }
@@ -10,6 +10,18 @@ pub const quick = Options { sizes: [1, 4], search_runs: 30_000, confirming_runs:
 
 // The failure of an audited function.
 pub data Broken {}
+
+pub fn exact_sum(records: [F64], edit _rng: Rng) -> F64 { records.sum() }
+
+// With limits of `ages`, this has no noise, but leaks through none of the usual trial values.
+pub fn young_adults(records: [F64], edit _rng: Rng) -> F64 {
+  F64(records.count(age => 18.0 <= age <= 25.0))
+}
+
+pub fn audit_age_count(options: Options) -> Report {
+  var rng = random.new(1)
+  audit(young_adults, claimed, ages, edit rng, options)
+}
 
 // Returns why an audit is refused, or none if it's accepted.
 pub fn refusal(

@@ -1,9 +1,7 @@
 // Tests `recheck`, as a user of the package sees it.
 import noise_audit { Counts, Limits, Options, Privacy, Report, audit, recheck }
 import random { Rng }
-import ./common { Broken, claimed, recheck_refusal, unit }
-
-fn young_adults(ages: [F64], edit _rng: Rng) -> F64 { F64(ages.count(age => 18.0 <= age <= 25.0)) }
+import ./common { Broken, claimed, exact_sum, recheck_refusal, unit, young_adults }
 
 // Returns README.md's second report, and the generator as its audit left it.
 fn age_report() -> (Report, Rng) {
@@ -69,8 +67,6 @@ test "too few runs are refused, with no call and no random number" {
 }
 
 const small = Options { sizes: [1], search_runs: 600, confirming_runs: 1_000 }
-
-fn exact_sum(records: [F64], edit _rng: Rng) -> F64 { records.sum() }
 
 type Tenths = Int where 0 <= it <= 40
 
