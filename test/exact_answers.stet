@@ -54,8 +54,7 @@ fn try_orders_of_sizes() {
   for sizes in [[1, 2, 10, 100], [100, 10, 2, 1], [1, 100, 2, 10]] {
     reports = audit_count(:from_fifty, 9.0, Options { sizes: copy sizes[..] })
     confirm_caught("sizes {sizes}", reports, report => {
-      has_highest_bound(report)
-        and [report.pair.first.size, report.pair.second.size].sorted() == [99, 100]
+      has_highest_bound(report) and pair_sizes(report) == [99, 100]
     })
   }
 }
@@ -101,13 +100,35 @@ fn try_sound_count() {
   }
 }
 
-fn try_no_noise() {
-  options = Options { datasets: [[3.0, 3.0, 7.0]] }
-  for seed in 0..20 {
+// Returns the reports for the seeds 0 to 19.
+fn audit_exact_sum(options: Options) -> List<Report> {
+  List.filled_by(20, seed => {
     var rng = random.new(seed)
     report =
       audit((records, edit _) => records.sum(), Privacy { epsilon: 1.0 }, limits, edit rng, options)
-    confirm(has_highest_bound(report) and report.source == 0, "an exact sum is shown on my dataset")
+    confirm(has_highest_bound(report), "an exact sum gets the highest bound")
+    report
+  })
+}
+
+fn pair_sizes(report: Report) -> List<Int> {
+  [report.pair.first.size, report.pair.second.size].sorted()
+}
+
+// A function with no noise is shown on one of my datasets if I gave any, and on the fewest records.
+fn try_no_noise() {
+  for report in audit_exact_sum(Options { sizes: [100, 10, 2, 1] }) {
+    confirm(pair_sizes(report) == [0, 1] and report.source is none, "the smallest size is shown")
+  }
+
+  short: List<F64> = [3.0, 3.0, 7.0]
+  long = whole_numbers(0, 9)
+  listings: List<List<List<F64>>> = [[short], [long, short], [short, long]]
+  for datasets in listings {
+    for report in audit_exact_sum(Options { datasets }) {
+      confirm(pair_sizes(report) == [2, 3], "the pair has the fewest records of any of mine")
+      confirm(report.source == datasets.find(short), "its source is my shortest dataset")
+    }
   }
 }
 

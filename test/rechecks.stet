@@ -8,6 +8,16 @@ fn noisy_sum(records: [F64], scale: F64, edit rng: Rng) -> F64 {
   records.sum() + laplace(scale, edit rng)
 }
 
+fn audit_sum(edit rng: Rng, options: Options = Options {}) -> Report {
+  audit(
+    (records, edit noise) => noisy_sum(records, 50.0, edit noise),
+    Privacy { epsilon: 1.0 },
+    Limits { low: 0.0, high: 100.0 },
+    edit rng,
+    options,
+  )
+}
+
 fn recheck_sum(scale: F64, earlier: Report, edit rng: Rng, runs: Int? = none) -> Report {
   recheck((records, edit noise) => noisy_sum(records, scale, edit noise), earlier, edit rng, runs)
 }
@@ -61,6 +71,20 @@ fn try_seeds(found: Report) {
   one = random.new(7)
   _ = recheck_sum(50.0, found, edit one)
   confirm(recheck_sum(50.0, found, edit one).counts != first.counts, "two in a row differ")
+
+  one = random.new(7)
+  other = random.new(8)
+  confirm(recheck_sum(50.0, first, edit one) == first, "a seed repeats it from its own report too")
+  confirm(recheck_sum(50.0, first, edit other).counts != first.counts, "another seed differs")
+}
+
+// The audit has just the memory that it needs, and the recheck makes ten times its search's runs.
+fn try_memory_limit() {
+  var rng = random.new(2027)
+  found = audit_sum(edit rng, Options { memory_limit: 64_079_100 })
+  again = recheck_sum(50.0, found, edit rng, 10_000_000)
+  confirm(again.verdict is :violation, "a recheck isn't held to memory_limit")
+  confirm(again.counts.runs == 10_000_000, "it made all its runs")
 }
 
 // The function leaks nothing, so the search picks a range by luck. There's one pair, and as many
@@ -83,17 +107,13 @@ fn count_false_alarms() {
 
 fn main() {
   var rng = random.new(2027)
-  found = audit(
-    (records, edit noise) => noisy_sum(records, 50.0, edit noise),
-    Privacy { epsilon: 1.0 },
-    Limits { low: 0.0, high: 100.0 },
-    edit rng,
-  )
+  found = audit_sum(edit rng)
 
   // Each gets the generator as the audit left it.
   var twin = copy rng
   try_same_function(found, edit rng)
   try_repairs(found, edit twin)
   try_seeds(found)
+  try_memory_limit()
   count_false_alarms()
 }

@@ -1,10 +1,11 @@
 // The settings and functions that the tests share, and the one way that they look at a refusal.
 import noise_audit { Limits, Options, Privacy, Report, SettingError, audit, recheck }
 import random { Rng }
-import /test/helpers { confirm }
+import /test/helpers { confirm, laplace }
 
 pub const claimed = Privacy { epsilon: 1.0 }
 pub const unit = Limits { low: 0.0, high: 1.0 }
+pub const percent = Limits { low: 0.0, high: 100.0 }
 pub const ages = Limits { low: 0.0, high: 100.0, whole_numbers: true }
 pub const quick = Options { sizes: [1, 4], search_runs: 30_000, confirming_runs: 4_000 }
 
@@ -12,6 +13,9 @@ pub const quick = Options { sizes: [1, 4], search_runs: 30_000, confirming_runs:
 pub data Broken {}
 
 pub fn exact_sum(records: [F64], edit _rng: Rng) -> F64 { records.sum() }
+
+// README.md's first example, which has half the noise that it needs for limits of `percent`.
+pub fn noisy_sum(records: [F64], edit rng: Rng) -> F64 { records.sum() + laplace(50.0, edit rng) }
 
 // With limits of `ages`, this has no noise, but leaks through none of the usual trial values.
 pub fn young_adults(records: [F64], edit _rng: Rng) -> F64 {

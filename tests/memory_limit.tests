@@ -1,7 +1,8 @@
 // Tests the refusal of an audit that might need more bytes than `memory_limit`.
-import noise_audit { FilledLists, Limits, Neighbors, Options }
+import noise_audit { FilledLists, Limits, Neighbors, Options, audit }
+import random
 import /test/helpers { whole_numbers }
-import ./common { audit_age_count, quick, refusal }
+import ./common { audit_age_count, claimed, noisy_sum, percent, quick, refusal }
 
 test "a size that no memory could hold is refused" {
   expect refusal(Options { sizes: [Int.max_value()] }) is not none
@@ -42,6 +43,28 @@ test "the memory that a refusal names is enough, and a byte less isn't" {
   expect refusal(Options { ..quick, memory_limit: needed }) is none
   expect refusal(Options { ..quick, memory_limit: needed - 1 })
     == :too_much_memory(needed, only_sizes)
+}
+
+test "the default audit needs 64,079,100 bytes" {
+  expect refusal(Options { memory_limit: 64_079_099 }, limits: percent)
+    is some(:too_much_memory(64_079_100, _))
+  expect refusal(Options { memory_limit: 64_079_100 }, limits: percent) is none
+}
+
+test "with the usual pairs, the search runs that a refusal names may need more memory" {
+  one_run = Options { search_runs: 1, memory_limit: 79_132 }
+  expect refusal(one_run, limits: percent)?.text()
+    == "search_runs has to be at least 960 for these datasets"
+
+  for memory_limit in [79_132, 109_819] {
+    expect refusal(Options { search_runs: 960, memory_limit }, limits: percent)?.text()
+      == "these sizes and search_runs might need 109820 bytes, which is more than memory_limit"
+  }
+
+  var rng = random.new(2027)
+  enough = Options { search_runs: 960, memory_limit: 109_820 }
+  found = audit(noisy_sum, claimed, percent, edit rng, enough)
+  expect found.pairs_tried == 120 and found.runs_each == 1
 }
 
 test "the memory and the search runs that refusals name are enough for my pairs" {

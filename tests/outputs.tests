@@ -1,11 +1,12 @@
 // Tests functions whose outputs are extreme, or have no noise.
 import random
+
 // By its path, since the name would hide the private modules below.
 import /noise_audit { Counts, Neighbors, Options, Privacy, audit }
 import /datasets
 import /leakage
 import /search
-import ./common { claimed, unit }
+import ./common { claimed, percent, unit }
 
 test "a leak through an infinite output is found and counted" {
   giveaway = each(F64.infinity(), -F64.infinity())
@@ -43,6 +44,18 @@ test "any output is told apart from the next one, and from NaN" (output: F64) {
   if output.is_nan() { return }
   next = output.nextafter(if output > 0.0 { 0.0 } else { 1.0 })
   expect tells_apart(output, next) and tells_apart(output, F64.nan())
+}
+
+test "0 and -0 are the same output" {
+  var rng = random.new(2027)
+  found = audit(
+    (records, edit _) => if records.size % 2 == 0 { 0.0 } else { -0.0 },
+    claimed,
+    percent,
+    edit rng,
+  )
+
+  expect found.verdict is :no_violation_found and found.lower_bound == 0.0
 }
 
 test "a function with no noise is caught with the fewest search runs" {

@@ -2,7 +2,7 @@
 import noise_audit { Limits, Neighbors, Options, Pair, Report, audit }
 import random
 import /test/helpers { whole_numbers }
-import ./common { ages, audit_age_count, claimed }
+import ./common { ages, audit_age_count, claimed, noisy_sum, percent }
 
 test "the age count passes with the usual values, even if I list them" {
   found = audit_age_count(Options {})
@@ -20,6 +20,13 @@ test "the age count is caught with a value that it counts" {
 
   replaced = audit_age_count(Options { values: [20.0], neighbors: :replace })
   expect replaced.verdict is :violation and replaced.pairs_tried == 258
+}
+
+test "the order of my values, and their repeats, make no difference" {
+  var rng = random.new(2027), twin = random.new(2027)
+  found = audit(noisy_sum, claimed, percent, edit rng, Options { values: [30.0, 20.0, 30.0] })
+  expect found.verdict is :violation and found.pairs_tried == 206 and found.runs_each == 1_213
+  expect audit(noisy_sum, claimed, percent, edit twin, Options { values: [20.0, 30.0] }) == found
 }
 
 // Audits a function that gives `output` for one list of records, and 0 for any other.
@@ -82,4 +89,18 @@ test "the text names my dataset and its neighbor, in the order of the report's p
     expect found.pair == Pair { first: telling, second: mine }
     expect lines[4] == "First dataset:  {name} {change}" and lines[6] == "Second dataset: {name}"
   }
+}
+
+test "the text writes a position with no commas" {
+  var rng = random.new(2027)
+  found = audit(
+    (records, edit _) => if records.size == 1_201 and records[1_200] == 100.0 { 1.0 } else { 0.0 },
+    claimed,
+    percent,
+    edit rng,
+    Options { sizes: [], datasets: [List.filled(1_200, 0.0)] },
+  )
+
+  expect found.verdict is :violation and found.pairs_tried == 6
+  expect "{found}".contains("datasets[0] with 100 added at position 1200\n")
 }

@@ -1,5 +1,6 @@
 // Tests what the function's calls are given, and which of them a report counts.
 import random
+
 // By its path, since the name would hide the private modules below.
 import /noise_audit { Neighbors, Options, Pair, audit }
 import /datasets
