@@ -1,6 +1,9 @@
 // Makes up the pairs of neighboring datasets that a function is tried on.
 
+import ./neighboring { Neighbors, Pair, can_differ, with_record }
 import ./pair_set { PairSet }
+import ./record_limits { Limits, is_within }
+import ./trial { are_distinct, trial_values }
 
 // The most steps between the limits that a spread of records takes. More would only make a report's
 // datasets hard to read.
@@ -8,127 +11,6 @@ const spread_steps = 8
 
 // Up to this many shared records, they're split between the limits in every possible way.
 const most_to_split_fully = 10
-
-// What it means for two datasets to differ by one record.
-pub type Neighbors = add_or_remove | replace
-
-// The values that a record may have, including both ends.
-pub data Limits { low: F64, high: F64, whole_numbers: Bool = false }
-
-pub fn Limits.is_valid(self) -> Bool {
-  claim result == (@low.is_finite() and @high.is_finite() and is_within([@low, @high], self))
-
-  @low.is_finite() and @high.is_finite() and @allows(@low) and @allows(@high)
-}
-
-pub fn Limits.allows(self, record: F64) -> Bool {
-  @low <= record <= @high and (not @whole_numbers or record.floor() == record)
-}
-
-// Returns the position of the first record that isn't allowed.
-pub fn Limits.find_disallowed(self, records: [F64]) -> Int? {
-  claim (result is none) == is_within(records, self)
-
-  records.find_where(record => not @allows(record))
-}
-
-// Returns the allowed value that's nearest to this fraction of the way from low to high.
-fn Limits.value_at(self, fraction: F64) -> F64 {
-  require @is_valid()
-  claim @allows(result)
-
-  // The ends are weighted separately, since high - low may overflow.
-  exact = @low * (1.0 - fraction) + @high * fraction
-  value = if @whole_numbers { exact.round() } else { exact }
-
-  // Rounding can land just outside.
-  if value >= @high { @high } else if value > @low { value } else { @low }
-}
-
-pub data Pair { first: List<F64>, second: List<F64> }
-
-pub fn Pair.swapped(self) -> Pair {
-  claim identical(result.first, @second) and identical(result.second, @first)
-
-  Pair { first: @second, second: @first }
-}
-
-// The records of the larger dataset.
-pub spec fn Pair.size(self) -> Int { max(@first.size, @second.size) }
-
-// Whether the datasets differ by exactly one record, and have only records within the limits.
-pub spec fn Pair.is_fair(self, neighbors: Neighbors, limits: Limits) -> Bool {
-  differ_by_one = match neighbors {
-    :add_or_remove => has_one_more(@first, @second) or has_one_more(@second, @first)
-    :replace => has_one_replaced(@first, @second)
-  }
-
-  differ_by_one and is_within(@first, limits) and is_within(@second, limits)
-}
-
-spec fn has_one_more(larger: [F64], smaller: [F64]) -> Bool {
-  any at in 0..larger.size { identical(larger.without(at), smaller) }
-}
-
-spec fn has_one_replaced(first: [F64], second: [F64]) -> Bool {
-  first.size == second.size and any at in 0..first.size {
-    first[at] != second[at] and identical(first.without(at), second.without(at))
-  }
-}
-
-// This doesn't call `allows`, so that a slip there can't change the claims too.
-pub spec fn is_within(records: [F64], limits: Limits) -> Bool {
-  every record in records {
-    limits.low <= record
-      and record <= limits.high
-      and if limits.whole_numbers { record.floor() == record }
-  }
-}
-
-pub spec fn can_differ(neighbors: Neighbors, limits: Limits) -> Bool {
-  neighbors is :add_or_remove or limits.low < limits.high
-}
-
-pub spec fn are_distinct(values: [F64]) -> Bool {
-  every at in 0..values.size {
-    every earlier in 0..at { values[earlier] != values[at] }
-  }
-}
-
-// Returns what the record that differs is tried as, without repeats. The limits come first.
-pub fn trial_values(limits: Limits, values: [F64]) -> List<F64> {
-  require limits.is_valid()
-  claim result.size > 0
-  claim if is_within(values, limits) {
-    is_within(result, limits)
-      and are_distinct(result)
-      and (result.size > 1) == (limits.low < limits.high)
-  }
-
-  var usual: List<F64> = [limits.high]
-  if limits.low < limits.high { usual.push(limits.low) }
-  middle = limits.value_at(0.5)
-  if limits.low < middle < limits.high { usual.push(middle) }
-  usual + ascending(values.filter(value => limits.low < value < limits.high and value != middle))
-}
-
-// Returns the numbers in ascending order, each once.
-fn ascending(numbers: [F64]) -> List<F64> {
-  claim every number in result {
-    any given in numbers { identical(number, given) }
-  }
-
-  claim every at in 0..result.size {
-    every earlier in 0..at { result[earlier] < result[at] }
-  }
-
-  var kept = List<F64>()
-  for number in numbers.sorted() {
-    if kept.is_empty() or kept[kept.size - 1] < number { kept.push(number) }
-  }
-
-  kept
-}
 
 // Returns the pairs to try, none of them twice. A size counts the records of the larger dataset.
 // There are no pairs if a record has to be replaced and the limits allow only one value.
@@ -236,17 +118,4 @@ fn pairs_around(others: [F64], at: Size, neighbors: Neighbors, trials: [F64]) ->
   }
 
   pairs
-}
-
-pub fn with_record(others: [F64], at: Size, record: F64) -> List<F64> {
-  require at <= others.size
-  claim result.size == others.size + 1
-  claim identical(result[at], record) and identical(result.without(at), others)
-
-  // A copy would have no room for the record, and would then grow by more than it needs.
-  var records = List<F64>()
-  records.reserve(others.size + 1)
-  records.extend(others)
-  records.insert(at, record)
-  records
 }

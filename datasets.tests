@@ -99,22 +99,6 @@ test "every pair differs by one record, and keeps to its size and its limits" {
   }
 }
 
-test "limits have to be finite, in order, and whole if the records are" {
-  expect not each(
-    Limits { low: 1.0, high: 0.0 },
-    Limits { low: F64.nan(), high: 0.0 },
-    Limits { low: 0.0, high: F64.infinity() },
-    Limits { low: 0.5, high: 2.0, whole_numbers: true },
-  ).is_valid()
-}
-
-test "the trial values are the limits, halfway and the caller's, without repeats" {
-  limits = Limits { low: -4.0, high: 8.0 }
-  expect trial_values(limits, []) == [8.0, -4.0, 2.0]
-  expect trial_values(limits, [7.0, 0.0, 2.0, 1.0, -0.0, 7.0, 8.0])
-    == [8.0, -4.0, 2.0, 0.0, 1.0, 7.0]
-}
-
 test "a caller's value is added, or set against each other trial value, in the usual order" {
   limits = Limits { low: 0.0, high: 10.0 }
   expect neighboring_pairs(:add_or_remove, limits, [1], [3.0])

@@ -1,6 +1,7 @@
 // Works out about the most memory that an audit keeps, without building any of its pairs.
 
-import ./datasets { Neighbors }
+import ./datasets
+import ./neighboring { Neighbors }
 import ./search
 import ./supplied
 

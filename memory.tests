@@ -1,5 +1,6 @@
-import ./datasets { Limits, Pair }
+import ./neighboring { Pair }
 import ./plan { Plan }
+import ./record_limits { Limits }
 
 const limits = Limits { low: 0.0, high: 1_000.0 }
 

@@ -10,24 +10,26 @@
 pub module
 
 import random { Rng }
-import ./datasets
 import ./events
 import ./leakage
 import ./memory
+import ./neighboring { can_differ }
 import ./plan { Plan }
 import ./ranges { Goal }
+import ./record_limits { is_within }
 import ./report { Searched }
 import ./runs { Runner }
 import ./search
 import ./supplied
 import ./ties
+import ./trial { trial_values }
 
 pub type Privacy = report.Privacy
-pub type Limits = datasets.Limits
-pub type Neighbors = datasets.Neighbors
+pub type Limits = record_limits.Limits
+pub type Neighbors = neighboring.Neighbors
 pub type Report = report.Report
 pub type Verdict = report.Verdict
-pub type Pair = datasets.Pair
+pub type Pair = neighboring.Pair
 pub type Event = events.Event
 pub type Counts = leakage.Counts
 
@@ -149,7 +151,7 @@ pub fn audit<E>(
     every pair in tried { pair.is_fair(options.neighbors, limits) }
   }
 
-  claim before runs.run(_, dataset, _, _) { datasets.is_within(dataset, limits) }
+  claim before runs.run(_, dataset, _, _) { is_within(dataset, limits) }
   claim if succeeds { result.pair.is_fair(options.neighbors, limits) }
 
   // No two runs have the same stream of random numbers.
@@ -341,7 +343,7 @@ spec fn are_usable(claimed: Privacy, limits: Limits, options: Options) -> Bool {
     and options.confidence > 0.0
     and options.confidence < 1.0
     and limits.is_valid()
-    and datasets.can_differ(options.neighbors, limits)
+    and can_differ(options.neighbors, limits)
     and (options.sizes.size > 0 or options.datasets.size > 0)
     and (every size in options.sizes { size > 0 })
     and are_records_usable(limits, options)
@@ -352,7 +354,7 @@ spec fn are_usable(claimed: Privacy, limits: Limits, options: Options) -> Bool {
 }
 
 spec fn are_records_usable(limits: Limits, options: Options) -> Bool {
-  datasets.is_within(options.values, limits)
+  is_within(options.values, limits)
     and every dataset in options.datasets { supplied.is_usable(dataset, options.neighbors, limits) }
 }
 
@@ -415,7 +417,7 @@ fn check_refutable(claimed: Privacy, confidence: F64, runs: Int) fails SettingEr
 }
 
 fn most_bytes(limits: Limits, options: Options) -> i128 {
-  trials = datasets.trial_values(limits, options.values)
+  trials = trial_values(limits, options.values)
   memory.most_bytes(
     options.neighbors, options.sizes, trials.size, options.datasets, options.search_runs,
   )

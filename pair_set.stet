@@ -1,7 +1,7 @@
 // Collects pairs of datasets, and leaves out those that come up again.
 
 import splitmix
-import ./datasets { Pair }
+import ./neighboring { Pair }
 
 // No two pairs have the same datasets, in either order. Records are compared as numbers.
 pub type PairSet {

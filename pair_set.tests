@@ -1,3 +1,7 @@
+import ./datasets
+import ./neighboring { Neighbors }
+import ./record_limits { Limits }
+
 test "a pair that comes up again is left out, in either order and with either zero" {
   var set = PairSet.new()
   expect set.add(Pair { first: [-0.0, 1.0], second: [1.0] })
@@ -49,7 +53,7 @@ test "the pairs of whole numbers, or of powers of two, don't crowd each other" {
   values =
     each(List.filled_by(200, at => F64(at + 1)), List.filled_by(200, at => F64(2.0).powi(at - 100)))
 
-  limits = datasets.Limits { low: 0.0, high: values[199] }
+  limits = Limits { low: 0.0, high: values[199] }
   expect displaced_count(datasets.neighboring_pairs(:replace, limits, [1], values)) == 0
 }
 
@@ -59,13 +63,13 @@ type ShortSize = Int where 1 <= it <= 3
 // Whole numbers, fractions and powers all have bits that rise in even steps. By chance alone, two
 // of these few thousand keys would be the same in fewer than one run in 10^11.
 test "no evenly spaced values crowd each other, wherever their bits differ" (
-  neighbors: datasets.Neighbors,
+  neighbors: Neighbors,
   size: ShortSize,
   shift: Shift,
   is_negative: Bool,
 ) {
   sign = if is_negative { -1.0 } else { 1.0 }
   values = List.filled_by(24, at => sign * F64.from_bits(F64(1.0).bits() + (u64(at) << shift)))
-  limits = datasets.Limits { low: -F64.max_value(), high: F64.max_value() }
+  limits = Limits { low: -F64.max_value(), high: F64.max_value() }
   expect displaced_count(datasets.neighboring_pairs(neighbors, limits, [size], values)) == 0
 }

@@ -1,8 +1,11 @@
 // Lists all the pairs that an audit tries, and where each came from.
 
-import ./datasets { Limits, Neighbors, Pair }
+import ./datasets
+import ./neighboring { Neighbors, Pair, can_differ }
 import ./pair_set { PairSet }
+import ./record_limits { Limits, is_within }
 import ./supplied
+import ./trial { trial_values }
 
 // The pairs from the caller's datasets come first, and each has an item in `sources`. That's the
 // position of the earliest dataset that gave the pair, which is the pair's first dataset.
@@ -16,7 +19,7 @@ pub fn Plan.of(
   given: [List<F64>],
 ) -> Plan {
   require limits.is_valid(), sizes.all(size => size >= 1), values.all(value => limits.allows(value))
-  claim if every dataset in given { datasets.is_within(dataset, limits) } {
+  claim if every dataset in given { is_within(dataset, limits) } {
     every pair in result.pairs { pair.is_fair(neighbors, limits) }
   }
 
@@ -29,13 +32,13 @@ pub fn Plan.of(
   // There's something to try whenever two datasets can differ.
   claim if (sizes.size > 0 or given.size > 0)
       and every dataset in given { supplied.is_usable(dataset, neighbors, limits) } {
-    (result.pairs.size > 0) == datasets.can_differ(neighbors, limits)
+    (result.pairs.size > 0) == can_differ(neighbors, limits)
   }
 
   made_up = datasets.neighboring_pairs(neighbors, limits, sizes, values)
   if given.is_empty() { return Plan { pairs: made_up, sources: [] } }
 
-  trials = datasets.trial_values(limits, values)
+  trials = trial_values(limits, values)
   var tried = PairSet.new(), sources = List<Size>()
 
   // A repeat is the one that's dropped. So these go first, or a made-up 0 could stand in for a -0
@@ -44,7 +47,7 @@ pub fn Plan.of(
     invariant sources.size == tried.pairs.size and are_sourced(tried.pairs, sources, given)
     invariant if source > 0
         and supplied.is_usable(given[0], neighbors, limits)
-        and datasets.can_differ(neighbors, limits) {
+        and can_differ(neighbors, limits) {
       tried.pairs.size > 0
     }
 

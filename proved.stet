@@ -5,10 +5,10 @@
 // This file is only here for its proofs, and the package's users can't import it.
 
 import random { Rng }
-import ./datasets
 import ./events { Event }
 import ./noise_audit { Limits, Options, Privacy, Report }
 import ./plan { Plan }
+import ./record_limits { is_within }
 import ./runs
 
 // The prover assumes nothing of a port's answers, so this stands for any function, even one that
@@ -52,7 +52,7 @@ pub fn audit_any_function(
   edit rng: Rng,
   options: Options,
 ) -> Report {
-  claim before Audited.call(records, _) { datasets.is_within(records, limits) }
+  claim before Audited.call(records, _) { is_within(records, limits) }
 
   // `audit`'s claims don't say which function it hands to the runs. It could be a wrapper that
   // makes calls of its own, or cuts a dataset short, so these rule that out.

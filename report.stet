@@ -1,8 +1,8 @@
 // What an audit found, and the words for it.
 
-import ./datasets { Pair }
 import ./events { Event }
 import ./leakage { Counts }
+import ./neighboring { Pair }
 
 // A claim of (epsilon, delta)-differential privacy.
 pub data Privacy { epsilon: F64, delta: F64 = 0.0 }

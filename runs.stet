@@ -4,9 +4,9 @@
 // no run replays an earlier one, even if the function works on a copy of its generator.
 
 import random { Rng }
-import ./datasets { Pair }
 import ./events { Event }
 import ./leakage { Counts }
+import ./neighboring { Pair }
 
 // An audit numbers its runs from 0, and a recheck from here. Otherwise a recheck with the audit's
 // seed would count the very runs that chose its event. `random.stream` only keeps numbers apart if

@@ -4,8 +4,8 @@
 // round, so those get the large samples that it takes to see a rare event.
 
 import random { Rng }
-import ./datasets { Pair }
 import ./events { Event }
+import ./neighboring { Pair }
 import ./ranges { Goal, Pick }
 import ./runs { Runner }
 import ./ties { Origin }

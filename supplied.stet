@@ -1,27 +1,27 @@
 // Pairs a dataset that the caller supplied with its neighbors.
 
-import ./datasets { Limits, Neighbors, Pair }
+import ./neighboring { Neighbors, Pair, with_record }
+import ./record_limits { Limits, is_within }
+import ./trial { are_distinct }
 
 // The most positions of one dataset at which a record is removed or replaced.
 const most_positions = 100
 
 pub spec fn is_usable(dataset: [F64], neighbors: Neighbors, limits: Limits) -> Bool {
-  datasets.is_within(dataset, limits) and (dataset.size > 0 or neighbors is :add_or_remove)
+  is_within(dataset, limits) and (dataset.size > 0 or neighbors is :add_or_remove)
 }
 
 // Returns pairs that have the dataset first, and a neighbor second. A pair may come up twice.
 pub fn pairs_from(dataset: [F64], neighbors: Neighbors, trials: [F64]) -> List<Pair> {
   claim every pair in result { identical(pair.first, dataset) }
   claim every limits: Limits {
-    if datasets.is_within(dataset, limits) and datasets.is_within(trials, limits) {
+    if is_within(dataset, limits) and is_within(trials, limits) {
       every pair in result { pair.is_fair(neighbors, limits) }
     }
   }
 
   claim if neighbors is :add_or_remove and trials.size > 0 { result.size > 0 }
-  claim if dataset.size > 0 and trials.size > 1 and datasets.are_distinct(trials) {
-    result.size > 0
-  }
+  claim if dataset.size > 0 and trials.size > 1 and are_distinct(trials) { result.size > 0 }
 
   match neighbors {
     :add_or_remove => removals(dataset) + additions(dataset, trials)
@@ -40,7 +40,7 @@ pub fn most_pairs(size: Size, neighbors: Neighbors, trial_count: Size) -> i128 {
 fn removals(dataset: [F64]) -> List<Pair> {
   claim every pair in result { identical(pair.first, dataset) }
   claim every limits: Limits {
-    if datasets.is_within(dataset, limits) {
+    if is_within(dataset, limits) {
       every pair in result { pair.is_fair(:add_or_remove, limits) }
     }
   }
@@ -58,7 +58,7 @@ fn removals(dataset: [F64]) -> List<Pair> {
 fn additions(dataset: [F64], trials: [F64]) -> List<Pair> {
   claim every pair in result { identical(pair.first, dataset) }
   claim every limits: Limits {
-    if datasets.is_within(dataset, limits) and datasets.is_within(trials, limits) {
+    if is_within(dataset, limits) and is_within(trials, limits) {
       every pair in result { pair.is_fair(:add_or_remove, limits) }
     }
   }
@@ -68,7 +68,7 @@ fn additions(dataset: [F64], trials: [F64]) -> List<Pair> {
   var pairs = List<Pair>()
   for at in [0, dataset.size] {
     for added in trials {
-      pairs.push(Pair { first: dataset, second: datasets.with_record(dataset, at, added) })
+      pairs.push(Pair { first: dataset, second: with_record(dataset, at, added) })
     }
   }
 
@@ -78,7 +78,7 @@ fn additions(dataset: [F64], trials: [F64]) -> List<Pair> {
 fn replacements(dataset: [F64], trials: [F64]) -> List<Pair> {
   claim every pair in result { identical(pair.first, dataset) }
   claim every limits: Limits {
-    if datasets.is_within(dataset, limits) and datasets.is_within(trials, limits) {
+    if is_within(dataset, limits) and is_within(trials, limits) {
       every pair in result { pair.is_fair(:replace, limits) }
     }
   }

@@ -5,7 +5,7 @@
 // listed. A plain draw would usually drop a size that has few pairs, so the origins take turns.
 
 import random { Rng }
-import ./datasets { Pair }
+import ./neighboring { Pair }
 import ./pair_set { fingerprint }
 
 // The size that a pair was made up for, or the fingerprint of the caller's dataset that gave it.

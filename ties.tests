@@ -1,5 +1,6 @@
-import ./datasets { Limits, Neighbors }
+import ./neighboring { Neighbors }
 import ./plan { Plan }
+import ./record_limits { Limits }
 
 type Bits = List<Bool> where it.size <= 3
 type Given = List<Bits> where it.size <= 5
