@@ -24,16 +24,16 @@ test "the estimate covers the records of every new pair, and the fewest search r
   lengths: Lengths,
 ) {
   values = List.filled_by(value_count, at => F64(at) + 0.5)
-  given = lengths.map(length => List.filled_by(length, at => F64(at + 1)))
-  pairs = Plan.of(neighbors, limits, sizes, values, given).pairs
+  datasets = lengths.map(length => List.filled_by(length, at => F64(at + 1)))
+  pairs = Plan.of(neighbors, limits, sizes, values, datasets).pairs
   fewest = search.fewest_runs(pairs.size)
 
-  bytes = most_bytes(neighbors, sizes, 3 + value_count, given, fewest)
-  new_records =
-    record_count(pairs) - record_count(datasets.neighboring_pairs(neighbors, limits, sizes))
+  bytes = most_bytes(neighbors, sizes, 3 + value_count, datasets, fewest)
+  new_records = record_count(pairs)
+    - record_count(made_up_pairs.neighboring_pairs(neighbors, limits, sizes, []))
   expect bytes >= 700 * sizes.sum(size => Int(size)) + 8 * new_records + 32 * fewest
-  if value_count > 0 or not given.is_empty() {
-    expect most_bytes(neighbors, sizes, 3 + value_count, given, 0) == bytes
+  if value_count > 0 or not datasets.is_empty() {
+    expect most_bytes(neighbors, sizes, 3 + value_count, datasets, 0) == bytes
   }
 }
 
@@ -45,6 +45,6 @@ test "no number of values and records overflows the estimate" {
 }
 
 test "a small size with the usual values keeps its estimate, though its records take more" {
-  expect 8 * record_count(datasets.neighboring_pairs(:replace, limits, [6])) == 4_608
+  expect 8 * record_count(made_up_pairs.neighboring_pairs(:replace, limits, [6], [])) == 4_608
   expect most_bytes(:replace, [6], 3, [], 0) == 4_200
 }

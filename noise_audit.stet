@@ -10,6 +10,7 @@
 pub module
 
 import random { Rng }
+import ./dataset_pairs
 import ./events
 import ./leakage
 import ./memory
@@ -20,7 +21,6 @@ import ./record_limits { is_within }
 import ./report { Searched }
 import ./runs { Runner }
 import ./search
-import ./supplied
 import ./ties
 import ./trial { trial_values }
 
@@ -354,8 +354,9 @@ spec fn are_usable(claimed: Privacy, limits: Limits, options: Options) -> Bool {
 }
 
 spec fn are_records_usable(limits: Limits, options: Options) -> Bool {
-  is_within(options.values, limits)
-    and every dataset in options.datasets { supplied.is_usable(dataset, options.neighbors, limits) }
+  is_within(options.values, limits) and every dataset in options.datasets {
+    dataset_pairs.is_usable(dataset, options.neighbors, limits)
+  }
 }
 
 // The bound of a function that gives the event in every run on one dataset, and none on the other.

@@ -1,4 +1,4 @@
-import ./datasets
+import ./made_up_pairs
 import ./neighboring { Neighbors }
 import ./record_limits { Limits }
 
@@ -54,7 +54,7 @@ test "the pairs of whole numbers, or of powers of two, don't crowd each other" {
     each(List.filled_by(200, at => F64(at + 1)), List.filled_by(200, at => F64(2.0).powi(at - 100)))
 
   limits = Limits { low: 0.0, high: values[199] }
-  expect displaced_count(datasets.neighboring_pairs(:replace, limits, [1], values)) == 0
+  expect displaced_count(made_up_pairs.neighboring_pairs(:replace, limits, [1], values)) == 0
 }
 
 type Shift = Int where 0 <= it <= 56
@@ -71,5 +71,5 @@ test "no evenly spaced values crowd each other, wherever their bits differ" (
   sign = if is_negative { -1.0 } else { 1.0 }
   values = List.filled_by(24, at => sign * F64.from_bits(F64(1.0).bits() + (u64(at) << shift)))
   limits = Limits { low: -F64.max_value(), high: F64.max_value() }
-  expect displaced_count(datasets.neighboring_pairs(neighbors, limits, [size], values)) == 0
+  expect displaced_count(made_up_pairs.neighboring_pairs(neighbors, limits, [size], values)) == 0
 }

@@ -1,7 +1,7 @@
 const tens = Limits { low: 0.0, high: 10.0, whole_numbers: true }
 
-fn pair_count(neighbors: Neighbors, values: [F64], given: [List<F64>]) -> Int {
-  Plan.of(neighbors, tens, [], values, given).pairs.size
+fn pair_count(neighbors: Neighbors, values: [F64], datasets: [List<F64>]) -> Int {
+  Plan.of(neighbors, tens, [], values, datasets).pairs.size
 }
 
 test "a pair that comes up twice is tried once" {
@@ -46,21 +46,21 @@ fn lists_of_size(size: Int) -> List<List<F64>> {
 
 type Pick = Int where 0 <= it <= 4
 type Picks = List<Pick> where it.size <= 2
-type Given = List<Picks> where it.size <= 3
+type Datasets = List<Picks> where it.size <= 3
 
 test "a plan agrees with the model" (
   neighbors: Neighbors,
   has_sizes: Bool,
   value_picks: Picks,
-  given_picks: Given,
+  dataset_picks: Datasets,
 ) {
   values = value_picks.map(pick => records[pick])
-  given = given_picks.map(picks => picks.map(pick => records[pick]))
+  datasets = dataset_picks.map(picks => picks.map(pick => records[pick]))
   sizes: List<Int> = if has_sizes { [1, 2] } else { [] }
-  planned = Plan.of(neighbors, tens, sizes, values, given)
+  planned = Plan.of(neighbors, tens, sizes, values, datasets)
 
   var expected = List<Pair>(), sources = List<Size>()
-  for source, mine in given {
+  for source, mine in datasets {
     for other in [-1, 0, 1].flat_map(change => lists_of_size(mine.size + change)) {
       if not is_neighbor(mine, other, neighbors, values + [0.0, 5.0, 10.0]) { continue }
       pair = Pair { first: mine, second: other }
@@ -71,7 +71,7 @@ test "a plan agrees with the model" (
     }
   }
 
-  made_up = datasets.neighboring_pairs(neighbors, tens, sizes, values)
+  made_up = made_up_pairs.neighboring_pairs(neighbors, tens, sizes, values)
     .filter(pair => not expected.has(pair) and not expected.has(pair.swapped()))
 
   expect planned.sources == sources and planned.pairs[sources.size..] == made_up

@@ -11,9 +11,9 @@ import ./pair_set { fingerprint }
 // The size that a pair was made up for, or the fingerprint of the caller's dataset that gave it.
 pub type Origin = made_up(Size) | supplied(u64)
 
-// Returns the origin of each of a plan's pairs. Those before `supplied_count` came from `given`.
-pub fn origins(pairs: [Pair], supplied_count: Size, given: [List<F64>]) -> List<Origin> {
-  known = Set.of(given.map(dataset => fingerprint(dataset)))
+// Returns the origin of each of a plan's pairs. Those before `supplied_count` came from `datasets`.
+pub fn origins(pairs: [Pair], supplied_count: Size, datasets: [List<F64>]) -> List<Origin> {
+  known = Set.of(datasets.map(dataset => fingerprint(dataset)))
   List<Origin>.filled_by(pairs.size, at => {
     if at >= supplied_count { return :made_up(pairs[at].first.size) }
 

@@ -3,25 +3,25 @@ import ./plan { Plan }
 import ./record_limits { Limits }
 
 type Bits = List<Bool> where it.size <= 3
-type Given = List<Bits> where it.size <= 5
+type Datasets = List<Bits> where it.size <= 5
 
 // Datasets this short are often each other's neighbors, or given twice.
 test "a pair has the same origin however the sizes and datasets are listed" (
   neighbors: Neighbors,
-  drawn: Given,
+  drawn: Datasets,
   seed: u64,
 ) {
   limits = Limits { low: 0.0, high: 1.0, whole_numbers: true }
-  var given = drawn.map(bits => bits.map(bit => if bit { 1.0 } else { 0.0 }))
+  var datasets = drawn.map(bits => bits.map(bit => if bit { 1.0 } else { 0.0 }))
   var sizes: List<Int> = [1, 2, 3], rng = random.new(seed)
-  listed = Plan.of(neighbors, limits, sizes, [], given)
-  expected = origins(listed.pairs, listed.sources.size, given)
+  listed = Plan.of(neighbors, limits, sizes, [], datasets)
+  expected = origins(listed.pairs, listed.sources.size, datasets)
 
   rng.shuffle(edit sizes)
-  rng.shuffle(edit given)
-  shuffled = Plan.of(neighbors, limits, sizes, [], given)
+  rng.shuffle(edit datasets)
+  shuffled = Plan.of(neighbors, limits, sizes, [], datasets)
   expect shuffled.pairs.size == listed.pairs.size
-  for at, origin in origins(shuffled.pairs, shuffled.sources.size, given) {
+  for at, origin in origins(shuffled.pairs, shuffled.sources.size, datasets) {
     pair = shuffled.pairs[at]
     expect (listed.pairs.find(pair) else listed.pairs.find(pair.swapped())) is some(before)
       and expected[before] == origin

@@ -3,8 +3,8 @@ import random
 
 // By its path, since the name would hide the private modules below.
 import /noise_audit { Counts, Neighbors, Options, Privacy, audit }
-import /datasets
 import /leakage
+import /made_up_pairs
 import /search
 import ./common { claimed, percent, unit }
 
@@ -87,7 +87,7 @@ test "a function with no noise gets the detection limit, whatever the settings" 
     confirming_runs: 1 + Int(more_confirming_runs),
   }
 
-  pairs = datasets.neighboring_pairs(options.neighbors, unit, options.sizes)
+  pairs = made_up_pairs.neighboring_pairs(options.neighbors, unit, options.sizes, [])
   options.search_runs = search.fewest_runs(pairs.size) + spare_runs
 
   var rng = random.new(1)

@@ -69,7 +69,7 @@ test "a long dataset loses records of every rank, and each pair is run as often 
 }
 
 test "the text names my dataset and its neighbor, in the order of the report's pair" {
-  given: List<List<F64>> = [[3.0, 3.0, 7.0], [3.0, 7.0]]
+  datasets: List<List<F64>> = [[3.0, 3.0, 7.0], [3.0, 7.0]]
   (neighbors, telling, source, change) = each<(Neighbors, List<F64>, Int, Str)>(
     (:add_or_remove, [3.0, 3.0, 7.0, 10.0], 0, "with 10 added at position 3"),
     (:add_or_remove, [7.0], 1, "without 3 at position 0"),
@@ -78,10 +78,10 @@ test "the text names my dataset and its neighbor, in the order of the report's p
 
   // Which dataset the event is likelier on depends on whether the list gives the higher output.
   output = each(1.0, -1.0)
-  found = audit_giveaway(telling, Options { neighbors, sizes: [], datasets: given }, output)
+  found = audit_giveaway(telling, Options { neighbors, sizes: [], datasets }, output)
   expect found.verdict is :violation and found.source == source
 
-  (mine, name) = (given[source], "datasets[{source}]")
+  (mine, name) = (datasets[source], "datasets[{source}]")
   lines = "{found}".lines().map(line => copy line)
   if found.pair == Pair { first: mine, second: telling } {
     expect lines[4] == "First dataset:  {name}" and lines[6] == "Second dataset: {name} {change}"

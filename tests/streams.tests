@@ -3,7 +3,7 @@ import random
 
 // By its path, since the name would hide the private modules below.
 import /noise_audit { Neighbors, Options, Pair, audit }
-import /datasets
+import /made_up_pairs
 import /search
 import ./common { Broken, claimed, quick, unit }
 
@@ -67,7 +67,7 @@ test "at any size, each call gets its own stream and the dataset that it's count
   expect draws.size == given.size
 
   // The search's first round gives each dataset of each pair the same number of runs, in order.
-  pairs = datasets.neighboring_pairs(options.neighbors, unit, options.sizes)
+  pairs = made_up_pairs.neighboring_pairs(options.neighbors, unit, options.sizes, [])
   runs = options.search_runs / search.fewest_runs(pairs.size)
   first_round = pairs.flat_map(pair => each_dataset(pair, runs))
   expect given[..first_round.size] == first_round

@@ -1,4 +1,4 @@
-// Makes up the pairs of neighboring datasets that a function is tried on.
+// Makes up pairs of neighboring datasets, of each of the sizes that the caller asks for.
 
 import ./neighboring { Neighbors, Pair, can_differ, with_record }
 import ./pair_set { PairSet }
@@ -18,7 +18,7 @@ pub fn neighboring_pairs(
   neighbors: Neighbors,
   limits: Limits,
   sizes: [Int],
-  values: [F64] = [],
+  values: [F64],
 ) -> List<Pair> {
   require limits.is_valid(), sizes.all(size => size >= 1), values.all(value => limits.allows(value))
   claim every pair in result { pair.is_fair(neighbors, limits) }

@@ -1,4 +1,4 @@
-// Pairs a dataset that the caller supplied with its neighbors.
+// Pairs one of the caller's datasets with its neighbors.
 
 import ./neighboring { Neighbors, Pair, with_record }
 import ./record_limits { Limits, is_within }
