@@ -1,11 +1,11 @@
 // Pairs one of the caller's datasets with its neighbors.
 
-import ./neighboring { Neighbors, Pair, with_record }
+import ./neighboring { Neighbors, Pair, ends, with_record }
 import ./record_limits { Limits, is_within }
 import ./trial { are_distinct }
 
 // The most positions of one dataset at which a record is removed or replaced.
-const most_positions = 100
+pub const most_positions = 100
 
 pub spec fn is_usable(dataset: [F64], neighbors: Neighbors, limits: Limits) -> Bool {
   is_within(dataset, limits) and (dataset.size > 0 or neighbors is :add_or_remove)
@@ -26,14 +26,6 @@ pub fn pairs_from(dataset: [F64], neighbors: Neighbors, trials: [F64]) -> List<P
   match neighbors {
     :add_or_remove => removals(dataset) + additions(dataset, trials)
     :replace => replacements(dataset, trials)
-  }
-}
-
-// Returns the most pairs that a dataset of this size gives, counting repeats.
-pub fn most_pairs(size: Size, neighbors: Neighbors, trial_count: Size) -> i128 {
-  match neighbors {
-    :add_or_remove => i128(min(size, most_positions)) + 2 * i128(trial_count)
-    :replace => i128(min(size, most_positions)) * i128(trial_count)
   }
 }
 
@@ -66,7 +58,7 @@ fn additions(dataset: [F64], trials: [F64]) -> List<Pair> {
   claim result.size == 2 * trials.size
 
   var pairs = List<Pair>()
-  for at in [0, dataset.size] {
+  for at in ends(dataset.size) {
     for added in trials {
       pairs.push(Pair { first: dataset, second: with_record(dataset, at, added) })
     }

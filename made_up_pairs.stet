@@ -1,6 +1,6 @@
 // Makes up pairs of neighboring datasets, of each of the sizes that the caller asks for.
 
-import ./neighboring { Neighbors, Pair, can_differ, with_record }
+import ./neighboring { Neighbors, Pair, can_differ, ends, with_record }
 import ./pair_set { PairSet }
 import ./record_limits { Limits, is_within }
 import ./trial { are_distinct, trial_values }
@@ -11,6 +11,10 @@ const spread_steps = 8
 
 // Up to this many shared records, they're split between the limits in every possible way.
 const most_to_split_fully = 10
+
+// How the records that both datasets of a pair share are laid out. A split holds how many of them
+// are at the low limit, and the rest are at the high one.
+pub type Background = split(Int) | halfway | spread
 
 // Returns the pairs to try, none of them twice. A size counts the records of the larger dataset.
 // There are no pairs if a record has to be replaced and the limits allow only one value.
@@ -31,11 +35,11 @@ pub fn neighboring_pairs(
   var made = PairSet.new()
   spec has_pairs = can_differ(neighbors, limits)
   for sizes_done, size in sizes {
-    for backgrounds_done, others in backgrounds(limits, size - 1) {
+    for backgrounds_done, background in backgrounds(size - 1) {
       invariant (made.pairs.size > 0) == (has_pairs and (sizes_done > 0 or backgrounds_done > 0))
 
-      // A function that cuts its input short, or weights it by order, treats the ends differently.
-      for at in [0, others.size] {
+      others = background.records(limits, size - 1)
+      for at in ends(others.size) {
         for pair in take pairs_around(others, at, neighbors, trials) { made.add(pair) }
       }
     }
@@ -44,46 +48,33 @@ pub fn neighboring_pairs(
   made.into_list()
 }
 
-// Returns the most places that a record differs at, among the pairs of one size. Each is one end
-// of one background.
-pub fn place_count(size: Int) -> i128 {
-  require size >= 1
+// One record moves a mean most when the others are all at the far limit, and a quantile when
+// they're split between the limits just at its rank.
+pub fn backgrounds(size: Int) -> List<Background> {
+  require size >= 0
+  claim result.size > 0
 
-  splits = low_counts(min(size - 1, most_to_split_fully + 1)).size
-  2 * i128(splits + 2)
+  low_counts(size).map(lows => Background.split(lows)) + [:halfway, :spread]
 }
 
-// Returns how many pairs each of those places gives.
-pub fn change_count(neighbors: Neighbors, trial_count: Size) -> i128 {
-  match neighbors {
-    :add_or_remove => i128(trial_count)
-    :replace => i128(trial_count) * i128(trial_count - 1) / 2
-  }
-}
-
-// Returns lists of the records that both datasets of a pair share. One record moves a mean most
-// when the others are all at the far limit, and a quantile when they're split between the limits
-// just at its rank.
-fn backgrounds(limits: Limits, size: Size) -> List<List<F64>> {
+fn Background.records(self, limits: Limits, size: Size) -> List<F64> {
   require limits.is_valid()
-  claim every records in result { is_within(records, limits) }
-  claim result.size > 0 and every records in result { records.size == size }
+  claim is_within(result, limits)
+  claim result.size == size
 
-  splits = low_counts(size).map(lows => {
-    List.filled_by(size, at => if at < lows { limits.low } else { limits.high })
-  })
-
-  spread = List.filled_by(size, at => {
-    step = at * (spread_steps + 1) / size
-    limits.value_at(F64(step) / F64(spread_steps))
-  })
-
-  splits + [List.filled(size, limits.value_at(0.5)), spread]
+  match self {
+    :split(lows) => List.filled_by(size, at => if at < lows { limits.low } else { limits.high })
+    :halfway => List.filled(size, limits.value_at(0.5))
+    :spread => List.filled_by(size, at => {
+      step = at * (spread_steps + 1) / size
+      limits.value_at(F64(step) / F64(spread_steps))
+    })
+  }
 }
 
 // Returns how many records to put at the low limit. An odd size has two halves, and which of them
 // moves a median depends on how the function rounds its rank.
-fn low_counts(size: Size) -> List<Int> {
+fn low_counts(size: Int) -> List<Int> {
   if size <= most_to_split_fully { return List.filled_by(size + 1, lows => lows) }
   [0, size / 2, size.ceil_div(2), size]
 }

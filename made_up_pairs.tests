@@ -108,8 +108,3 @@ test "a caller's value is added, or set against each other trial value, in the u
       ((one, other)) => Pair { first: [one], second: [other] }
     )
 }
-
-test "the places that are counted for a size are both ends of each background" {
-  size = each(1, 2, 11, 12, 13, 100)
-  expect place_count(size) == 2 * backgrounds(Limits { low: 0.0, high: 8.0 }, size - 1).size
-}

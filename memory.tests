@@ -4,10 +4,15 @@ import ./record_limits { Limits }
 
 const limits = Limits { low: 0.0, high: 1_000.0 }
 
-test "the usual trial values need what they always did, whatever the search runs" {
+test "with no values or datasets, only the sizes and the search runs that were asked for count" {
   search_runs = each(0, 1, 30_000)
   expect most_bytes(each(Neighbors.all), [1, 4], each(1, 2, 3), [], search_runs)
     == 700 * (1 + 4) + 32 * search_runs
+}
+
+test "the places that are counted for a size are both ends of each background" {
+  (size, backgrounds) = each((1, 3), (2, 4), (11, 13), (12, 6), (13, 6), (100, 6))
+  expect place_count(size) == 2 * backgrounds
 }
 
 type Few = Int where 0 <= it <= 6
@@ -16,8 +21,8 @@ type Lengths = List<Length> where it.size <= 2
 
 fn record_count(pairs: [Pair]) -> Int { pairs.sum(pair => pair.first.size + pair.second.size) }
 
-// The usual pairs keep their 700 bytes a record, though that's a few KB short for sizes up to 11.
-test "the estimate covers the records of every new pair, and the fewest search runs" (
+// The sizes' own pairs are left to their 700 bytes a record, which the last test looks at.
+test "the estimate covers the records of every added pair, and the fewest search runs" (
   neighbors: Neighbors,
   sizes: Lengths,
   value_count: Few,
@@ -29,9 +34,9 @@ test "the estimate covers the records of every new pair, and the fewest search r
   fewest = search.fewest_runs(pairs.size)
 
   bytes = most_bytes(neighbors, sizes, 3 + value_count, datasets, fewest)
-  new_records = record_count(pairs)
+  added_records = record_count(pairs)
     - record_count(made_up_pairs.neighboring_pairs(neighbors, limits, sizes, []))
-  expect bytes >= 700 * sizes.sum(size => Int(size)) + 8 * new_records + 32 * fewest
+  expect bytes >= 700 * sizes.sum(size => Int(size)) + 8 * added_records + 32 * fewest
   if value_count > 0 or not datasets.is_empty() {
     expect most_bytes(neighbors, sizes, 3 + value_count, datasets, 0) == bytes
   }
@@ -44,7 +49,8 @@ test "no number of values and records overflows the estimate" {
     > Int.max_value()
 }
 
-test "a small size with the usual values keeps its estimate, though its records take more" {
+// For sizes up to 11, it can be a few KB short.
+test "700 bytes a record is a little short of what a small size's pairs take" {
   expect 8 * record_count(made_up_pairs.neighboring_pairs(:replace, limits, [6], [])) == 4_608
   expect most_bytes(:replace, [6], 3, [], 0) == 4_200
 }

@@ -1,4 +1,4 @@
-// Says what a pair of neighboring datasets is.
+// Says what a pair of neighboring datasets is, and how a record is added to make one.
 
 import ./record_limits { Limits, is_within }
 
@@ -39,6 +39,10 @@ spec fn has_one_replaced(first: [F64], second: [F64]) -> Bool {
 pub spec fn can_differ(neighbors: Neighbors, limits: Limits) -> Bool {
   neighbors is :add_or_remove or limits.low < limits.high
 }
+
+// Returns the positions at which a record is added to this many others. A function that cuts its
+// input short, or weights it by order, treats the two ends differently.
+pub fn ends(size: Int) -> [Int; 2] { [0, size] }
 
 pub fn with_record(others: [F64], at: Size, record: F64) -> List<F64> {
   require at <= others.size
