@@ -1,6 +1,7 @@
 // Makes up pairs of neighboring datasets, of each of the sizes that the caller asks for.
 
 import ./neighboring { Neighbors, Pair, can_differ, ends, with_record }
+import ./origins { Origin, PlannedPair }
 import ./pair_set { PairSet }
 import ./record_limits { Limits, is_within }
 import ./trial { are_distinct, trial_values }
@@ -23,13 +24,14 @@ pub fn neighboring_pairs(
   limits: Limits,
   sizes: [Int],
   values: [F64],
-) -> List<Pair> {
+) -> List<PlannedPair> {
   require limits.is_valid(), sizes.all(size => size >= 1), values.all(value => limits.allows(value))
-  claim every pair in result { pair.is_fair(neighbors, limits) }
+  claim every planned in result { planned.pair.is_fair(neighbors, limits) }
+  claim every planned in result { planned.origin.source is none }
 
   // There's something to try whenever two datasets can differ, and only at the sizes asked for.
   claim result.is_empty() == (sizes.is_empty() or not can_differ(neighbors, limits))
-  claim every pair in result { sizes.has(pair.size()) }
+  claim every planned in result { sizes.has(planned.pair.size()) }
 
   trials = trial_values(limits, values)
   var made = PairSet.new()
@@ -40,7 +42,9 @@ pub fn neighboring_pairs(
 
       others = background.records(limits, size - 1)
       for at in ends(others.size) {
-        for pair in take pairs_around(others, at, neighbors, trials) { made.add(pair) }
+        for pair in take pairs_around(others, at, neighbors, trials) {
+          made.add(PlannedPair { pair, origin: Origin.made_up(size) })
+        }
       }
     }
   }

@@ -1,3 +1,7 @@
+fn pairs_for(neighbors: Neighbors, limits: Limits, sizes: [Int], values: [F64] = []) -> List<Pair> {
+  neighboring_pairs(neighbors, limits, sizes, values).map(planned => planned.pair)
+}
+
 // Counts the records that have no partner in the other dataset, whatever their order.
 fn unmatched_records(pair: Pair) -> Int {
   var rest = copy pair.second, unmatched = 0
@@ -9,7 +13,7 @@ fn unmatched_records(pair: Pair) -> Int {
 }
 
 test "the smallest pairs add a record to an empty dataset" {
-  expect neighboring_pairs(:add_or_remove, Limits { low: 0.0, high: 10.0 }, [1], []) == [
+  expect pairs_for(:add_or_remove, Limits { low: 0.0, high: 10.0 }, [1]) == [
     Pair { first: [10.0], second: [] },
     Pair { first: [0.0], second: [] },
     Pair { first: [5.0], second: [] },
@@ -18,18 +22,17 @@ test "the smallest pairs add a record to an empty dataset" {
 
 test "a record that's 0 or 1 is never replaced by a half, or by itself" {
   bits = Limits { low: 0.0, high: 1.0, whole_numbers: true }
-  expect neighboring_pairs(:replace, bits, [1], []) == [Pair { first: [1.0], second: [0.0] }]
+  expect pairs_for(:replace, bits, [1]) == [Pair { first: [1.0], second: [0.0] }]
 }
 
 test "a single allowed value can be added, but not replaced" {
   limits = Limits { low: 0.1, high: 0.1 }
-  expect neighboring_pairs(:add_or_remove, limits, [2], [])
-    == [Pair { first: [0.1, 0.1], second: [0.1] }]
-  expect neighboring_pairs(:replace, limits, [2], []).is_empty()
+  expect pairs_for(:add_or_remove, limits, [2]) == [Pair { first: [0.1, 0.1], second: [0.1] }]
+  expect pairs_for(:replace, limits, [2]).is_empty()
 }
 
 fn moves_rank(size: Int, rank: Int) -> Bool {
-  neighboring_pairs(:replace, Limits { low: 0.0, high: 8.0 }, [size], [])
+  pairs_for(:replace, Limits { low: 0.0, high: 8.0 }, [size])
     .any(pair => pair.first.sorted()[rank] == 8.0 and pair.second.sorted()[rank] == 0.0)
 }
 
@@ -44,20 +47,20 @@ test "in a small dataset, some pair moves any quantile from limit to limit" {
 }
 
 test "some pair has records that are spread between the limits" {
-  expect neighboring_pairs(:add_or_remove, Limits { low: 0.0, high: 8.0 }, [10], [])
+  expect pairs_for(:add_or_remove, Limits { low: 0.0, high: 8.0 }, [10])
     .any(pair => pair.second == [0.0, 1.0, 2.0, 3.0, 4.0, 5.0, 6.0, 7.0, 8.0])
 }
 
 test "the record that differs is tried at both ends, at each limit and halfway" {
   limits = Limits { low: 0.0, high: 8.0 }
   others = each<List<F64>>([0.0, 0.0], [0.0, 8.0], [8.0, 8.0], [4.0, 4.0])
-  added = neighboring_pairs(:add_or_remove, limits, [3], [])
+  added = pairs_for(:add_or_remove, limits, [3])
   for record in [0.0, 4.0, 8.0] {
     expect added.has(Pair { first: [record] + others, second: others })
     expect added.has(Pair { first: others + [record], second: others })
   }
 
-  replaced = neighboring_pairs(:replace, limits, [3], [])
+  replaced = pairs_for(:replace, limits, [3])
   for (one, other) in [(8.0, 0.0), (4.0, 0.0), (8.0, 4.0)] {
     expect replaced.has(Pair { first: [one] + others, second: [other] + others })
     expect replaced.has(Pair { first: others + [one], second: others + [other] })
@@ -65,15 +68,15 @@ test "the record that differs is tried at both ends, at each limit and halfway" 
 }
 
 test "in a large dataset, the other records are tried all low and all high" {
-  pairs = neighboring_pairs(:add_or_remove, Limits { low: 0.0, high: 8.0 }, [100], [])
+  pairs = pairs_for(:add_or_remove, Limits { low: 0.0, high: 8.0 }, [100])
   others = List.filled(99, each(0.0, 8.0))
   expect pairs.any(pair => pair.second == others)
 }
 
 test "each size gets its own pairs once, however the sizes are listed" {
   (neighbors, limits) = (each(Neighbors.all), Limits { low: 0.0, high: 8.0 })
-  pairs = neighboring_pairs(neighbors, limits, [12, 1, 3, 12, 1], [])
-  expect pairs == [12, 1, 3].flat_map(size => neighboring_pairs(neighbors, limits, [size], []))
+  pairs = pairs_for(neighbors, limits, [12, 1, 3, 12, 1])
+  expect pairs == [12, 1, 3].flat_map(size => pairs_for(neighbors, limits, [size]))
   expect pairs.all(pair => pairs.count(other => other == pair) == 1)
 }
 
@@ -86,7 +89,7 @@ test "every pair differs by one record, and keeps to its size and its limits" {
   )
 
   size = each(1, 2, 7, 11, 12, 41)
-  pairs = neighboring_pairs(neighbors, limits, [size], [])
+  pairs = pairs_for(neighbors, limits, [size])
   expect not pairs.is_empty()
   for pair in pairs {
     expect pair.first.size == size
@@ -101,9 +104,9 @@ test "every pair differs by one record, and keeps to its size and its limits" {
 
 test "a caller's value is added, or set against each other trial value, in the usual order" {
   limits = Limits { low: 0.0, high: 10.0 }
-  expect neighboring_pairs(:add_or_remove, limits, [1], [3.0])
+  expect pairs_for(:add_or_remove, limits, [1], [3.0])
     == [10.0, 0.0, 5.0, 3.0].map(added => Pair { first: [added], second: [] })
-  expect neighboring_pairs(:replace, limits, [1], [3.0])
+  expect pairs_for(:replace, limits, [1], [3.0])
     == [(10.0, 0.0), (5.0, 0.0), (10.0, 5.0), (5.0, 3.0), (3.0, 0.0), (10.0, 3.0)].map(
       ((one, other)) => Pair { first: [one], second: [other] }
     )

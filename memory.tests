@@ -1,5 +1,5 @@
-import ./neighboring { Pair }
-import ./plan { Plan }
+import ./origins { PlannedPair }
+import ./plan
 import ./record_limits { Limits }
 
 const limits = Limits { low: 0.0, high: 1_000.0 }
@@ -19,7 +19,9 @@ type Few = Int where 0 <= it <= 6
 type Length = Int where 1 <= it <= 130
 type Lengths = List<Length> where it.size <= 2
 
-fn record_count(pairs: [Pair]) -> Int { pairs.sum(pair => pair.first.size + pair.second.size) }
+fn record_count(pairs: [PlannedPair]) -> Int {
+  pairs.sum(planned => planned.pair.first.size + planned.pair.second.size)
+}
 
 // The sizes' own pairs are left to their 700 bytes a record, which the last test looks at.
 test "the estimate covers the records of every added pair, and the fewest search runs" (
@@ -30,7 +32,7 @@ test "the estimate covers the records of every added pair, and the fewest search
 ) {
   values = List.filled_by(value_count, at => F64(at) + 0.5)
   datasets = lengths.map(length => List.filled_by(length, at => F64(at + 1)))
-  pairs = Plan.of(neighbors, limits, sizes, values, datasets).pairs
+  pairs = plan.all_pairs(neighbors, limits, sizes, values, datasets)
   fewest = search.fewest_runs(pairs.size)
 
   bytes = most_bytes(neighbors, sizes, 3 + value_count, datasets, fewest)

@@ -15,13 +15,13 @@ import ./events
 import ./leakage
 import ./memory
 import ./neighboring { can_differ }
-import ./plan { Plan }
+import ./origins { PlannedPair }
+import ./plan
 import ./ranges { Goal }
 import ./record_limits { is_within }
-import ./report { Searched }
+import ./report { Tried }
 import ./runs { Runner }
 import ./search
-import ./ties
 import ./trial { trial_values }
 
 pub type Privacy = report.Privacy
@@ -147,8 +147,8 @@ pub fn audit<E>(
   }
 
   // The function only sees datasets from pairs that differ by one record and keep to the limits.
-  claim before search.best_candidate(_, tried, _, _, _, _) {
-    every pair in tried { pair.is_fair(options.neighbors, limits) }
+  claim before search.best_candidate(_, tried, _, _, _) {
+    every planned in tried { planned.pair.is_fair(options.neighbors, limits) }
   }
 
   claim before runs.run(_, dataset, _, _) { is_within(dataset, limits) }
@@ -165,10 +165,10 @@ pub fn audit<E>(
   claim identical(rng, if Runner.new called { runs.first_draw(old rng).rest } else { old rng })
 
   // The search aims at the caller's own claim, with the caller's own pairs, budget and confidence.
-  claim before search.best_candidate(_, tried, _, budget, goal, _) {
+  claim before search.best_candidate(_, tried, budget, goal, _) {
     identical(
       tried,
-      Plan.of(options.neighbors, limits, options.sizes, options.values, options.datasets).pairs,
+      plan.all_pairs(options.neighbors, limits, options.sizes, options.values, options.datasets),
     )
       and budget == options.search_runs
       and goal.runs == options.confirming_runs
@@ -181,7 +181,7 @@ pub fn audit<E>(
   }
 
   // The search never gets as far as a recheck's streams, since no memory could hold so many runs.
-  claim before search.best_candidate(_, _, _, budget, _, _) { budget <= runs.first_recheck_number }
+  claim before search.best_candidate(_, _, budget, _, _) { budget <= runs.first_recheck_number }
 
   // The search is over before confirming starts, and only what it chose is confirmed, once.
   claim Runner.count.calls.size <= 1
@@ -215,14 +215,14 @@ pub fn audit<E>(
 
   // The report counts the pairs that were searched, and the runs that the search proves each got.
   claim if succeeds {
-    last search.best_candidate(_, tried, _, _, _, _) returned _
+    last search.best_candidate(_, tried, _, _, _) returned _
       and result.pairs_tried == tried.size
       and result.runs_each >= 1
       and result.runs_each == search.first_round_runs(tried.size, options.search_runs)
   }
 
   check_settings(claimed, limits, options)
-  Plan { pairs, sources } = plan_for(limits, options)
+  pairs = plan_for(limits, options)
   if pairs.is_empty() { fail SettingError.nothing_to_replace }
   fewest = search.fewest_runs(pairs.size)
   if options.search_runs < fewest { fail SettingError.too_few_search_runs(fewest) }
@@ -238,20 +238,17 @@ pub fn audit<E>(
     confidence: options.confidence,
   }
 
-  origins = ties.origins(pairs, sources.size, options.datasets)
-  chosen = search.best_candidate(noisy, pairs, origins, options.search_runs, goal, edit runner)
+  chosen = search.best_candidate(noisy, pairs, options.search_runs, goal, edit runner)
   prove chosen.pair.is_fair(options.neighbors, limits)
 
   // Only one candidate is confirmed. Keeping the best of several would multiply the false alarms.
   counts = runner.count(noisy, chosen.pair, chosen.event, options.confirming_runs)
-  searched = Searched {
-    pairs_tried: pairs.size,
+  tried = Tried {
+    pairs: pairs.size,
     runs_each: search.first_round_runs(pairs.size, options.search_runs),
-    source: sources.get(chosen.at),
-    is_swapped: chosen.is_swapped,
   }
 
-  report.judge(claimed, options.confidence, chosen.pair, chosen.event, counts, searched)
+  report.judge(claimed, options.confidence, chosen, counts, tried)
 }
 
 // Runs `noisy` afresh on an earlier report's two datasets, with no search, and judges the same
@@ -350,7 +347,7 @@ spec fn are_usable(claimed: Privacy, limits: Limits, options: Options) -> Bool {
     and options.confirming_runs > 0
     and perfect_bound(claimed, options.confidence, options.confirming_runs) > claimed.epsilon
     and most_bytes(limits, options) <= options.memory_limit
-    and options.search_runs >= search.fewest_runs(plan_for(limits, options).pairs.size)
+    and options.search_runs >= search.fewest_runs(plan_for(limits, options).size)
 }
 
 spec fn are_records_usable(limits: Limits, options: Options) -> Bool {
@@ -400,12 +397,12 @@ fn check_records(limits: Limits, options: Options) fails SettingError {
   }
 }
 
-fn plan_for(limits: Limits, options: Options) -> Plan {
+fn plan_for(limits: Limits, options: Options) -> List<PlannedPair> {
   claim if are_records_usable(limits, options) {
-    every pair in result.pairs { pair.is_fair(options.neighbors, limits) }
+    every planned in result { planned.pair.is_fair(options.neighbors, limits) }
   }
 
-  Plan.of(options.neighbors, limits, options.sizes, options.values, options.datasets)
+  plan.all_pairs(options.neighbors, limits, options.sizes, options.values, options.datasets)
 }
 
 // Refuses an audit that no function could fail, since its verdict would look like a pass.

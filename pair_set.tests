@@ -1,21 +1,26 @@
 import ./made_up_pairs
 import ./neighboring { Neighbors }
+import ./origins { Origin }
 import ./record_limits { Limits }
+
+fn planned_pair(first: List<F64>, second: List<F64>, source: Size = 0) -> PlannedPair {
+  PlannedPair { pair: Pair { first, second }, origin: Origin { source, group: 0 } }
+}
 
 test "a pair that comes up again is left out, in either order and with either zero" {
   var set = PairSet.new()
-  expect set.add(Pair { first: [-0.0, 1.0], second: [1.0] })
-  expect not set.add(Pair { first: [0.0, 1.0], second: [1.0] })
-  expect not set.add(Pair { first: [1.0], second: [0.0, 1.0] })
-  expect set.add(Pair { first: [1.0, 0.0], second: [1.0] })
-  expect set.pairs.size == 2 and set.pairs[0].first[0].bits() == F64(-0.0).bits()
+  expect set.add(planned_pair([-0.0, 1.0], [1.0]))
+  expect not set.add(planned_pair([0.0, 1.0], [1.0]))
+  expect not set.add(planned_pair([1.0], [0.0, 1.0]))
+  expect set.add(planned_pair([1.0, 0.0], [1.0]))
+  expect set.pairs.size == 2 and set.pairs[0].pair.first[0].bits() == F64(-0.0).bits()
 }
 
 test "two pairs with the same fingerprint are both kept, once each" {
-  (one, other) = (Pair { first: [1.0], second: [] }, Pair { first: [2.0], second: [] })
+  (one, other) = (planned_pair([1.0], []), planned_pair([2.0], []))
   var set = PairSet {
     pairs: [one],
-    positions: Map.of_pairs([(fingerprint(other.first) +% fingerprint(other.second), 0)]),
+    positions: Map.of_pairs([(fingerprint(other.pair.first) +% fingerprint(other.pair.second), 0)]),
   }
 
   expect set.add(other) and not set.add(other)
@@ -25,27 +30,28 @@ test "two pairs with the same fingerprint are both kept, once each" {
 type Bits = List<Bool> where it.size <= 2
 
 test "a set agrees with a plain list" (drawn: List<(Bits, Bits)>) {
-  var set = PairSet.new(), model = List<Pair>()
-  for (first, second) in drawn {
-    pair = Pair {
-      first: first.map(bit => if bit { 1.0 } else { 0.0 }),
-      second: second.map(bit => if bit { 1.0 } else { -0.0 }),
-    }
+  var set = PairSet.new(), model = List<PlannedPair>()
+  for source, (first, second) in drawn {
+    planned = planned_pair(
+      first.map(bit => if bit { 1.0 } else { 0.0 }),
+      second.map(bit => if bit { 1.0 } else { -0.0 }),
+      source,
+    )
 
-    is_new = not model.has(pair) and not model.has(pair.swapped())
-    if is_new { model.push(pair) }
-    expect set.add(pair) == is_new
+    is_new = model.all(kept => kept.pair != planned.pair and kept.pair != planned.pair.swapped())
+    if is_new { model.push(planned) }
+    expect set.add(planned) == is_new
   }
 
   expect set.into_list() == model
 }
 
 // Counts the pairs that found their own key taken. Adding such a pair compares it with others.
-fn displaced_count(pairs: [Pair]) -> Int {
+fn displaced_count(pairs: [PlannedPair]) -> Int {
   var set = PairSet.new()
-  for pair in pairs { set.add(pair) }
+  for planned in pairs { set.add(planned) }
   set.positions.count((key, at) => {
-    key != fingerprint(set.pairs[at].first) +% fingerprint(set.pairs[at].second)
+    key != fingerprint(set.pairs[at].pair.first) +% fingerprint(set.pairs[at].pair.second)
   })
 }
 

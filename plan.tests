@@ -1,7 +1,10 @@
+import random
+import ./neighboring { Pair }
+
 const tens = Limits { low: 0.0, high: 10.0, whole_numbers: true }
 
 fn pair_count(neighbors: Neighbors, values: [F64], datasets: [List<F64>]) -> Int {
-  Plan.of(neighbors, tens, [], values, datasets).pairs.size
+  all_pairs(neighbors, tens, [], values, datasets).size
 }
 
 test "a pair that comes up twice is tried once" {
@@ -15,8 +18,8 @@ test "a pair that comes up twice is tried once" {
 }
 
 test "a pair that's also made up has the caller's dataset, exactly as it was given" {
-  planned = Plan.of(:add_or_remove, tens, [1], [], [[-0.0]])
-  matching = planned.pairs.filter(pair => pair.first == [0.0] and pair.second.is_empty())
+  pairs = all_pairs(:add_or_remove, tens, [1], [], [[-0.0]]).map(planned => planned.pair)
+  matching = pairs.filter(pair => pair.first == [0.0] and pair.second.is_empty())
   expect matching.size == 1 and matching[0].first[0].bits() == F64(-0.0).bits()
 }
 
@@ -57,7 +60,7 @@ test "a plan agrees with the model" (
   values = value_picks.map(pick => records[pick])
   datasets = dataset_picks.map(picks => picks.map(pick => records[pick]))
   sizes: List<Int> = if has_sizes { [1, 2] } else { [] }
-  planned = Plan.of(neighbors, tens, sizes, values, datasets)
+  pairs = all_pairs(neighbors, tens, sizes, values, datasets)
 
   var expected = List<Pair>(), sources = List<Size>()
   for source, mine in datasets {
@@ -67,12 +70,38 @@ test "a plan agrees with the model" (
       if expected.has(pair) or expected.has(pair.swapped()) { continue }
       expected.push(pair)
       sources.push(source)
-      expect planned.pairs.find(pair) is some(at) and planned.sources.get(at) == source
+      expect pairs.first_where(planned => planned.pair == pair)?.origin.source == source
     }
   }
 
   made_up = made_up_pairs.neighboring_pairs(neighbors, tens, sizes, values)
-    .filter(pair => not expected.has(pair) and not expected.has(pair.swapped()))
+    .filter(planned => not expected.has(planned.pair) and not expected.has(planned.pair.swapped()))
 
-  expect planned.sources == sources and planned.pairs[sources.size..] == made_up
+  expect pairs.filter_map(planned => planned.origin.source) == sources
+  expect pairs[sources.size..] == made_up
+}
+
+type Bits = List<Bool> where it.size <= 3
+type BitDatasets = List<Bits> where it.size <= 5
+
+// Datasets this short are often each other's neighbors, or given twice.
+test "a pair is in the same group however the sizes and datasets are listed" (
+  neighbors: Neighbors,
+  drawn: BitDatasets,
+  seed: u64,
+) {
+  limits = Limits { low: 0.0, high: 1.0, whole_numbers: true }
+  var datasets = drawn.map(bits => bits.map(bit => if bit { 1.0 } else { 0.0 }))
+  var sizes: List<Int> = [1, 2, 3], rng = random.new(seed)
+  listed = all_pairs(neighbors, limits, sizes, [], datasets)
+
+  rng.shuffle(edit sizes)
+  rng.shuffle(edit datasets)
+  shuffled = all_pairs(neighbors, limits, sizes, [], datasets)
+  expect shuffled.size == listed.size
+  for PlannedPair { pair, origin } in shuffled {
+    before = listed.first_where(planned => planned.pair == pair or planned.pair == pair.swapped())
+    expect before?.origin.group == origin.group
+    expect before?.origin.is_made_up() == origin.is_made_up()
+  }
 }

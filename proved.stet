@@ -7,7 +7,7 @@
 import random { Rng }
 import ./events { Event }
 import ./noise_audit { Limits, Options, Privacy, Report }
-import ./plan { Plan }
+import ./plan
 import ./record_limits { is_within }
 import ./runs
 
@@ -58,9 +58,9 @@ pub fn audit_any_function(
   // makes calls of its own, or cuts a dataset short, so these rule that out.
   claim Audited.call.calls.size == runs.run.calls.size
   claim before Audited.call(records, _) {
-    any Plan.of returned planned {
-      any pair in planned.pairs {
-        identical(records, pair.first) or identical(records, pair.second)
+    any plan.all_pairs returned pairs {
+      any planned in pairs {
+        identical(records, planned.pair.first) or identical(records, planned.pair.second)
       }
     }
   }

@@ -1,5 +1,6 @@
 // What an audit found, and the words for it.
 
+import ./candidates { Candidate }
 import ./events { Event }
 import ./leakage { Counts }
 import ./neighboring { Pair }
@@ -46,29 +47,23 @@ pub type Report {
 // Callers can compare reports, though one field is private.
 pub Report is Equal
 
-// What a report says of the search.
-pub data Searched {
-  pairs_tried: Int,
-  runs_each: Int,
-  source: Int? = none,
-  is_swapped: Bool = false,
-}
+// The pairs that an audit or a recheck tried, and the fewest runs that each of their datasets got.
+pub data Tried { pairs: Int, runs_each: Int }
 
 // Judges a claim by the counts of the confirming runs.
 pub fn judge(
   claimed: Privacy,
   confidence: F64,
-  take pair: Pair,
-  event: Event,
+  take candidate: Candidate,
   counts: Counts,
-  searched: Searched,
+  tried: Tried,
 ) -> Report {
   require 0.0 <= claimed.delta < 1.0, 0.0 < confidence < 1.0
 
   lower_bound = leakage.lower_bound(counts, claimed.delta, confidence)
   verdict: Verdict = if lower_bound > claimed.epsilon { :violation } else { :no_violation_found }
   detection_limit = leakage.detection_limit(counts.runs, claimed.delta, confidence)
-  Searched { pairs_tried, runs_each, source, is_swapped } = searched
+  Candidate { pair, event, source, is_swapped } = take candidate
   Report {
     verdict,
     lower_bound,
@@ -78,8 +73,8 @@ pub fn judge(
     pair,
     event,
     counts,
-    pairs_tried,
-    runs_each,
+    pairs_tried: tried.pairs,
+    runs_each: tried.runs_each,
     source,
     is_swapped,
   }
@@ -87,14 +82,15 @@ pub fn judge(
 
 // Judges an earlier report's claim by new counts of its pair and event, and not the old ones.
 pub fn judge_again(earlier: Report, counts: Counts) -> Report {
-  searched = Searched {
-    pairs_tried: 1,
-    runs_each: counts.runs,
+  candidate = Candidate {
+    pair: earlier.pair,
+    event: earlier.event,
     source: earlier.source,
     is_swapped: earlier.is_swapped,
   }
 
-  judge(earlier.claimed, earlier.confidence, earlier.pair, earlier.event, counts, searched)
+  tried = Tried { pairs: 1, runs_each: counts.runs }
+  judge(earlier.claimed, earlier.confidence, candidate, counts, tried)
 }
 
 pub Report is Shown {

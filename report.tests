@@ -1,9 +1,13 @@
-const searched = Searched { pairs_tried: 4_334, runs_each: 2_083 }
+const tried = Tried { pairs: 4_334, runs_each: 2_083 }
+
+fn made_up(pair: Pair, event: Event) -> Candidate {
+  Candidate { pair, event, source: none, is_swapped: false }
+}
 
 fn report_of(claimed: Privacy, first_hits: Int, second_hits: Int) -> Report {
   pair = Pair { first: [0.0, 0.0, 2.5], second: [0.0, 0.0] }
   counts = Counts { runs: 1000, first_hits, second_hits }
-  judge(claimed, 0.95, pair, :range(2.0, F64.infinity()), counts, searched)
+  judge(claimed, 0.95, made_up(pair, :range(2.0, F64.infinity())), counts, tried)
 }
 
 test "a violation is reported with its evidence" {
@@ -40,8 +44,8 @@ test "a bound that equals the claim is no violation, and one just above it shows
 test "a report with no violation shows each of its own numbers" {
   pair = Pair { first: [-1.5, 7.0, 7.0, 7.0, -1.5], second: [7.0, 7.0, 7.0, -1.5] }
   counts = Counts { runs: 400, first_hits: 390, second_hits: 12 }
-  report =
-    judge(Privacy { epsilon: 4.6, delta: 0.25 }, 0.9, pair, :range(-8.0, 6.5), counts, searched)
+  candidate = made_up(pair, :range(-8.0, 6.5))
+  report = judge(Privacy { epsilon: 4.6, delta: 0.25 }, 0.9, candidate, counts, tried)
   expect "{report}" == """
     No violation found. This is not proof that the claim holds.
     Claimed:        epsilon = 4.6, delta = 0.25
@@ -83,9 +87,9 @@ test "a printed bound is never overstated, and exceeds the claim just when the b
 test "a default audit that sees nothing at all says no more than that" {
   pair = Pair { first: [1.0], second: [] }
   counts = Counts { runs: 250_000, first_hits: 250_000, second_hits: 250_000 }
-  everything = Event.range(-F64.infinity(), F64.infinity())
-  least = Searched { pairs_tried: 1, runs_each: 1 }
-  report = judge(Privacy { epsilon: 1.0, delta: 1e-9 }, 0.99, pair, everything, counts, least)
+  everything = made_up(pair, :range(-F64.infinity(), F64.infinity()))
+  least = Tried { pairs: 1, runs_each: 1 }
+  report = judge(Privacy { epsilon: 1.0, delta: 1e-9 }, 0.99, everything, counts, least)
   expect "{report}" == """
     No violation found. This is not proof that the claim holds.
     Claimed:        epsilon = 1, delta = 1e-9

@@ -4,24 +4,15 @@
 // round, so those get the large samples that it takes to see a rare event.
 
 import random { Rng }
-import ./events { Event }
+import ./candidates { Candidate }
 import ./neighboring { Pair }
+import ./origins { PlannedPair }
 import ./ranges { Goal, Pick }
 import ./runs { Runner }
-import ./ties { Origin }
+import ./ties
 
 // One pair in this many goes on to the next round.
 const thinning = 4
-
-// The event seems likelier on the pair's first dataset. There are no counts here, so that none of
-// the search's runs can reach the bound.
-pub data Candidate {
-  pair: Pair,
-  event: Event,
-  // The pair's position in the list, and whether its datasets are in the other order there.
-  at: Size,
-  is_swapped: Bool,
-}
 
 // A pair's position in the list, and its best event in the latest round.
 type Entrant { at: Size, pick: Pick }
@@ -56,31 +47,26 @@ fn round_count(pair_count: Size) -> Int {
   rounds
 }
 
-// Calls `noisy` at most `budget` times. `origins` has an item for each pair.
+// Calls `noisy` at most `budget` times.
 pub fn best_candidate<E>(
   noisy: fn([F64], edit Rng) -> F64 fails E,
-  pairs: [Pair],
-  origins: [Origin],
+  pairs: [PlannedPair],
   budget: Int,
   goal: Goal,
   edit runner: Runner,
 ) -> Candidate fails E {
-  require pairs.size >= 1,
-    origins.size == pairs.size,
-    budget >= fewest_runs(pairs.size),
-    goal.runs >= 1
+  require pairs.size >= 1, budget >= fewest_runs(pairs.size), goal.runs >= 1
   claim fails == (runs.run failed _)
   claim if succeeds {
-    result.at < pairs.size
-      and identical(
-        result.pair,
-        if result.is_swapped { pairs[result.at].swapped() } else { pairs[result.at] },
-      )
+    any planned in pairs {
+      identical(result.pair, if result.is_swapped { planned.pair.swapped() } else { planned.pair })
+        and result.source == planned.origin.source
+    }
   }
 
   claim before runs.run(_, dataset, _, _) {
-    any pair in pairs {
-      identical(dataset, pair.first) or identical(dataset, pair.second)
+    any planned in pairs {
+      identical(dataset, planned.pair.first) or identical(dataset, planned.pair.second)
     }
   }
 
@@ -101,7 +87,7 @@ pub fn best_candidate<E>(
       share == first_round_runs(pairs.size, budget)
         and identical(
           dataset,
-          if done % 2 == 0 { pairs[done / 2].first } else { pairs[done / 2].second },
+          if done % 2 == 0 { pairs[done / 2].pair.first } else { pairs[done / 2].pair.second },
         )
     }
   }
@@ -132,14 +118,14 @@ pub fn best_candidate<E>(
       invariant runs.run.calls.size == spent + 2 * runs_each * entrants.size
       invariant Runner.sample.calls.size == sampled + 2 * entrants.size
 
-      first = runner.sample(noisy, pairs[at].first, runs_each)
-      second = runner.sample(noisy, pairs[at].second, runs_each)
+      first = runner.sample(noisy, pairs[at].pair.first, runs_each)
+      second = runner.sample(noisy, pairs[at].pair.second, runs_each)
       has_seen_noise = has_seen_noise or has_noise(first) or has_noise(second)
       entrants.push(Entrant { at, pick: ranges.best_event(first, second, goal) })
     }
 
-    thin(edit entrants, pairs, origins, has_seen_noise, edit rng)
-    if entrants is [winner] { return candidate_of(pairs[winner.at], winner) }
+    thin(edit entrants, pairs, has_seen_noise, edit rng)
+    if entrants is [winner] { return candidate_of(pairs[winner.at], winner.pick) }
     contenders = entrants.map(entrant => entrant.at)
   }
 }
@@ -150,13 +136,7 @@ fn has_noise(outputs: [F64]) -> Bool {
 }
 
 // Keeps the entrants that go on to the next round.
-fn thin(
-  edit entrants: List<Entrant>,
-  pairs: [Pair],
-  origins: [Origin],
-  has_seen_noise: Bool,
-  edit rng: Rng,
-) {
+fn thin(edit entrants: List<Entrant>, pairs: [PlannedPair], has_seen_noise: Bool, edit rng: Rng) {
   entrants.sort_by(entrant => -entrant.pick.score)
   places = entrants.size.ceil_div(thinning)
   cutoff = entrants[places - 1].pick.score
@@ -164,14 +144,14 @@ fn thin(
   end = entrants.partition_point(entrant => entrant.pick.score >= cutoff)
   if end > places {
     edit tied = entrants[start..end]
-    ties.share_out(edit tied, entrant => origins[entrant.at], edit rng)
+    ties.share_out(edit tied, entrant => pairs[entrant.at].origin, edit rng)
 
     // With no noise, the tied pairs really are as good as each other, so the most telling report
     // is of the caller's own data, and then of the fewest records.
     if not has_seen_noise {
       favorite = tied.find_min_by(entrant => {
-        Pair { first, second } = pairs[entrant.at]
-        (origins[entrant.at] is :made_up(_), first.size + second.size)
+        Pair { first, second } = pairs[entrant.at].pair
+        (pairs[entrant.at].origin.is_made_up(), first.size + second.size)
       }) else panic("the entrant at the cutoff is tied")
 
       tied[..favorite + 1].rotate_right(1)
@@ -181,12 +161,12 @@ fn thin(
   entrants.truncate(places)
 }
 
-fn candidate_of(pair: Pair, winner: Entrant) -> Candidate {
-  is_swapped = not winner.pick.is_likelier_on_first
+fn candidate_of(planned: PlannedPair, pick: Pick) -> Candidate {
+  is_swapped = not pick.is_likelier_on_first
   Candidate {
-    pair: if is_swapped { pair.swapped() } else { pair },
-    event: winner.pick.event,
-    at: winner.at,
+    pair: if is_swapped { planned.pair.swapped() } else { planned.pair },
+    event: pick.event,
+    source: planned.origin.source,
     is_swapped,
   }
 }

@@ -1,10 +1,13 @@
+import ./origins { Origin }
+
 const goal = Goal { runs: 10_000, delta: 0.0, confidence: 0.99 }
 
-fn numbered_pairs(count: Size) -> List<Pair> {
-  List.filled_by(count, at => Pair { first: [], second: [F64(at)] })
+fn numbered_pairs(count: Size) -> List<PlannedPair> {
+  List.filled_by(count, at => PlannedPair {
+    pair: Pair { first: [], second: [F64(at)] },
+    origin: Origin { source: at, group: 1 },
+  })
 }
-
-fn one_origin(count: Size) -> List<Origin> { List.filled(count, Origin.made_up(1)) }
 
 fn new_runner() -> Runner {
   var rng = random.new(1)
@@ -19,14 +22,13 @@ test "the one pair that leaks is found, with the likelier dataset first" {
       if records.has(telling) and rng.chance(0.2) { 9.0 } else { rng.float() }
     },
     numbered_pairs(20),
-    one_origin(20),
     30_000,
     goal,
     edit runner,
   )
 
   expect found.pair == Pair { first: [telling], second: [] }
-  expect F64(found.at) == telling and found.is_swapped
+  expect found.source == telling.to_int() and found.is_swapped
 
   // The cut may take in the few highest ordinary outputs, if those fell on the same dataset.
   expect found.event is :range(low, high) and 0.99 < low <= 9.0 and high == F64.infinity()
@@ -42,7 +44,6 @@ test "the search keeps to its budget, and uses nearly all of it" {
       rng.float()
     },
     numbered_pairs(pair_count),
-    one_origin(pair_count),
     budget,
     goal,
     edit runner,
@@ -60,16 +61,17 @@ test "only a tie is left to chance, so no pair goes on in place of a better one"
   seed: u64,
 ) {
   var rng = random.new(seed)
-  origins = List<Origin>.filled_by(scores.size, at => {
-    if at % 2 == 0 { :supplied(u64(at % 3)) } else { :made_up(at % 3) }
-  })
+  var pairs = numbered_pairs(scores.size)
+  for at in 0..pairs.size {
+    pairs[at].origin = Origin { source: if at % 2 == 0 { at } else { none }, group: u64(at % 3) }
+  }
 
   var entrants = List.filled_by(scores.size, at => {
     pick = Pick { event: :not_a_number, is_likelier_on_first: true, score: F64(scores[at]) }
     Entrant { at, pick }
   })
 
-  thin(edit entrants, numbered_pairs(scores.size), origins, has_seen_noise, edit rng)
+  thin(edit entrants, pairs, has_seen_noise, edit rng)
   expect Set.of(entrants.map(entrant => entrant.at)).size == entrants.size
   expect entrants.map(entrant => scores[entrant.at])
     == scores.sorted().reversed().first_items(scores.size.ceil_div(4))

@@ -69,7 +69,7 @@ test "at any size, each call gets its own stream and the dataset that it's count
   // The search's first round gives each dataset of each pair the same number of runs, in order.
   pairs = made_up_pairs.neighboring_pairs(options.neighbors, unit, options.sizes, [])
   runs = options.search_runs / search.fewest_runs(pairs.size)
-  first_round = pairs.flat_map(pair => each_dataset(pair, runs))
+  first_round = pairs.flat_map(planned => each_dataset(planned.pair, runs))
   expect given[..first_round.size] == first_round
   expect found.pairs_tried == pairs.size and found.runs_each == runs
   expect given.last_items(40) == each_dataset(found.pair, 20)
