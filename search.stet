@@ -5,11 +5,10 @@
 
 import random { Rng }
 import ./candidates { Candidate }
-import ./neighboring { Pair }
 import ./origins { PlannedPair }
 import ./ranges { Goal, Pick }
 import ./runs { Runner }
-import ./ties
+import ./ties { TieBreaker }
 
 // One pair in this many goes on to the next round.
 const thinning = 4
@@ -97,7 +96,7 @@ pub fn best_candidate<E>(
 
   round_budget = budget / round_count(pairs.size)
   var contenders = List<Size>.filled_by(pairs.size, at => at)
-  var rng = runner.tie_stream(), has_seen_noise = false
+  var breaker = TieBreaker.new(runner.tie_stream())
   loop {
     invariant runner.has_counted(old runner, runs.run.calls.size)
 
@@ -120,45 +119,35 @@ pub fn best_candidate<E>(
 
       first = runner.sample(noisy, pairs[at].pair.first, runs_each)
       second = runner.sample(noisy, pairs[at].pair.second, runs_each)
-      has_seen_noise = has_seen_noise or has_noise(first) or has_noise(second)
+      breaker.watch(first)
+      breaker.watch(second)
       entrants.push(Entrant { at, pick: ranges.best_event(first, second, goal) })
     }
 
-    thin(edit entrants, pairs, has_seen_noise, edit rng)
+    thin(edit entrants, pairs, edit breaker)
     if entrants is [winner] { return candidate_of(pairs[winner.at], winner.pick) }
     contenders = entrants.map(entrant => entrant.at)
   }
 }
 
-// Whether one dataset's outputs differ. All NaNs are one output.
-fn has_noise(outputs: [F64]) -> Bool {
-  outputs.any(output => output != outputs[0] and not (output.is_nan() and outputs[0].is_nan()))
-}
-
 // Keeps the entrants that go on to the next round.
-fn thin(edit entrants: List<Entrant>, pairs: [PlannedPair], has_seen_noise: Bool, edit rng: Rng) {
+fn thin(edit entrants: List<Entrant>, pairs: [PlannedPair], edit breaker: TieBreaker) {
   entrants.sort_by(entrant => -entrant.pick.score)
   places = entrants.size.ceil_div(thinning)
-  cutoff = entrants[places - 1].pick.score
-  start = entrants.partition_point(entrant => entrant.pick.score > cutoff)
-  end = entrants.partition_point(entrant => entrant.pick.score >= cutoff)
+  (start, end) = tied_with(entrants, places - 1)
   if end > places {
-    edit tied = entrants[start..end]
-    ties.share_out(edit tied, entrant => pairs[entrant.at].origin, edit rng)
-
-    // With no noise, the tied pairs really are as good as each other, so the most telling report
-    // is of the caller's own data, and then of the fewest records.
-    if not has_seen_noise {
-      favorite = tied.find_min_by(entrant => {
-        Pair { first, second } = pairs[entrant.at].pair
-        (pairs[entrant.at].origin.is_made_up(), first.size + second.size)
-      }) else panic("the entrant at the cutoff is tied")
-
-      tied[..favorite + 1].rotate_right(1)
-    }
+    breaker.order(edit entrants[start..end], pairs, entrant => entrant.at)
   }
 
   entrants.truncate(places)
+}
+
+// Returns the span of the entrants that have the same score as the one in this place.
+fn tied_with(ranked: [Entrant], place: Size) -> (Size, Size) {
+  score = ranked[place].pick.score
+  start = ranked.partition_point(entrant => entrant.pick.score > score)
+  end = ranked.partition_point(entrant => entrant.pick.score >= score)
+  (start, end)
 }
 
 fn candidate_of(planned: PlannedPair, pick: Pick) -> Candidate {

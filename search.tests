@@ -1,3 +1,4 @@
+import ./neighboring { Pair }
 import ./origins { Origin }
 
 const goal = Goal { runs: 10_000, delta: 0.0, confidence: 0.99 }
@@ -60,7 +61,9 @@ test "only a tie is left to chance, so no pair goes on in place of a better one"
   has_seen_noise: Bool,
   seed: u64,
 ) {
-  var rng = random.new(seed)
+  var breaker = TieBreaker.new(random.new(seed))
+  if has_seen_noise { breaker.watch([0.0, 1.0]) }
+
   var pairs = numbered_pairs(scores.size)
   for at in 0..pairs.size {
     pairs[at].origin = Origin { source: if at % 2 == 0 { at } else { none }, group: u64(at % 3) }
@@ -71,13 +74,8 @@ test "only a tie is left to chance, so no pair goes on in place of a better one"
     Entrant { at, pick }
   })
 
-  thin(edit entrants, pairs, has_seen_noise, edit rng)
+  thin(edit entrants, pairs, edit breaker)
   expect Set.of(entrants.map(entrant => entrant.at)).size == entrants.size
   expect entrants.map(entrant => scores[entrant.at])
     == scores.sorted().reversed().first_items(scores.size.ceil_div(4))
-}
-
-test "outputs are compared as numbers when looking for noise" {
-  expect not has_noise([0.0, -0.0]) and not has_noise([F64.nan(), -F64.nan()])
-  expect has_noise([1.0, 1.0, 2.0]) and has_noise([1.0, F64.nan()]) and has_noise([F64.nan(), 1.0])
 }

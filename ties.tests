@@ -1,3 +1,5 @@
+import ./neighboring { Pair }
+
 // Whether neither of two kinds is ever more than a turn ahead, unless the other has run out.
 fn are_taking_turns(
   order: [Origin],
@@ -45,4 +47,23 @@ test "wherever a tie is cut, the two sides and each side's groups have had equal
       expect are_taking_turns(order, origin => origin == one, origin => origin == other)
     }
   }
+}
+
+test "outputs are compared as numbers when looking for noise" {
+  expect not has_noise([0.0, -0.0]) and not has_noise([F64.nan(), -F64.nan()])
+  expect has_noise([1.0, 1.0, 2.0]) and has_noise([1.0, F64.nan()]) and has_noise([F64.nan(), 1.0])
+}
+
+test "with no noise, my shortest pair goes first, and the others keep their turns" (seed: u64) {
+  pairs = List.filled_by(10, at => PlannedPair {
+    pair: Pair { first: List.filled(at + 1, 0.0), second: List.filled(at, 0.0) },
+    origin: choices[at % 5],
+  })
+
+  var drawn = List<Size>.filled_by(10, at => at), favored = copy drawn
+  var noisy = TieBreaker.new(random.new(seed)), exact = TieBreaker.new(random.new(seed))
+  noisy.watch([0.0, 1.0])
+  noisy.order(edit drawn, pairs, at => at)
+  exact.order(edit favored, pairs, at => at)
+  expect favored[0] == 3 and favored[1..] == drawn.filter(at => at != 3)
 }
