@@ -10,107 +10,33 @@
 pub module
 
 import random { Rng }
-import ./dataset_pairs
+import ./audit_options
+import ./checks { are_enough, are_usable, perfect_bound }
 import ./events
 import ./leakage
-import ./memory
-import ./neighboring { can_differ }
-import ./origins { PlannedPair }
+import ./neighboring
 import ./plan
 import ./ranges { Goal }
 import ./record_limits { is_within }
 import ./report { Tried }
 import ./runs { Runner }
 import ./search
-import ./trial { trial_values }
+import ./setting_errors
 
+// What a caller gives.
 pub type Privacy = report.Privacy
 pub type Limits = record_limits.Limits
+pub type Options = audit_options.Options
 pub type Neighbors = neighboring.Neighbors
+
+// What a caller gets back.
 pub type Report = report.Report
 pub type Verdict = report.Verdict
 pub type Pair = neighboring.Pair
 pub type Event = events.Event
 pub type Counts = leakage.Counts
-
-pub data Options {
-  neighbors: Neighbors = :add_or_remove,
-  // A function that keeps its claim is accused with a probability of at most 1 - confidence.
-  confidence: F64 = 0.99,
-  // The sizes of dataset to try. Each counts the records of a pair's larger dataset.
-  sizes: List<Int> = [1, 2, 10, 100],
-  // The most calls to spend, in all, on choosing a pair and an event.
-  search_runs: Int = 2_000_000,
-  // The calls on each of the chosen pair's two datasets that the bound comes from.
-  confirming_runs: Int = 250_000,
-  // An audit is refused if its datasets and its search might need more bytes than this.
-  memory_limit: Int = 8_000_000_000,
-  // The record that differs is tried as each of these, as well as at the limits and halfway.
-  values: List<F64> = [],
-  // Each of these is tried against its neighbors. If there are any, `sizes` may be empty.
-  datasets: List<List<F64>> = [],
-}
-
-// Which of the options' lists aren't empty.
-pub data FilledLists { sizes: Bool, values: Bool, datasets: Bool }
-
-fn FilledLists.names(self) -> Text {
-  [(@sizes, "sizes"), (@values, "values"), (@datasets, "datasets")]
-    .filter(((is_filled, _)) => is_filled)
-    .map(((_, name)) => name)
-    .join(", ")
-}
-
-pub type SettingError =
-  | epsilon
-  | delta
-  | limits
-  | confidence
-  | sizes
-  | confirming_runs
-  // This holds the position of the first of `values` that the limits don't allow.
-  | bad_value(Int)
-  // This holds the position of one of `datasets`, and that of the record in it.
-  | bad_record(Int, Int)
-  // The dataset at this position has no record to replace.
-  | empty_dataset(Int)
-  | nothing_to_replace
-  // This holds the fewest that would do.
-  | too_few_search_runs(Int)
-  // This holds the bytes that the audit might need, and the lists that those depend on.
-  | too_much_memory(i128, FilledLists)
-  // No function could fail the audit. This holds the fewest that would do, and the detection limit
-  // of those that were asked for.
-  | too_few_confirming_runs(Int, F64)
-  // No function could fail the audit, even with 10^12 confirming runs.
-  | too_large_to_test
-
-pub SettingError is Shown {
-  fn text(self) -> Text {
-    match self {
-      :epsilon => "epsilon has to be finite, and at least 0"
-      :delta => "delta has to be at least 0, and less than 1"
-      :limits => "the limits have to be finite, in order, and whole if the records are"
-      :confidence => "confidence has to be more than 0, and less than 1"
-      :sizes => "sizes needs at least one size, and each has to be at least 1"
-      :confirming_runs => "confirming_runs has to be at least 1"
-      :bad_value(at) => "values[{at}] isn't a record that the limits allow"
-      :bad_record(source, at) => "datasets[{source}][{at}] isn't a record that the limits allow"
-      :empty_dataset(source) => "datasets[{source}] is empty, so it has no record to replace"
-      :nothing_to_replace => "a record can't be replaced, since the limits allow only one value"
-      :too_few_search_runs(fewest) => "search_runs has to be at least {fewest} for these datasets"
-      :too_much_memory(bytes, filled) => {
-        "these {filled.names()} and search_runs might need {bytes} bytes, which is more than "
-          + "memory_limit"
-      }
-      :too_few_confirming_runs(fewest, limit) => {
-        "confirming_runs has to be at least {fewest.with_commas()} for this claim, since the runs "
-          + "that were asked for can't show an epsilon above {report.rounded_down(limit)}"
-      }
-      :too_large_to_test => "the claim is too large to test, so no function could fail this audit"
-    }
-  }
-}
+pub type SettingError = setting_errors.SettingError
+pub type FilledLists = setting_errors.FilledLists
 
 // Searches for neighboring datasets and a range of outputs that tells them apart, and then bounds
 // the leakage by running `noisy` afresh on just that pair.
@@ -221,16 +147,7 @@ pub fn audit<E>(
       and result.runs_each == search.first_round_runs(tried.size, options.search_runs)
   }
 
-  check_settings(claimed, limits, options)
-  pairs = plan_for(limits, options)
-  if pairs.is_empty() { fail SettingError.nothing_to_replace }
-  fewest = search.fewest_runs(pairs.size)
-  if options.search_runs < fewest { fail SettingError.too_few_search_runs(fewest) }
-
-  // This comes last, so that an audit with the runs that it names is accepted.
-  check_refutable(claimed, options.confidence, options.confirming_runs)
-  prove are_usable(claimed, limits, options)
-
+  pairs = checks.check_audit(claimed, limits, options)
   var runner = Runner.new(edit rng)
   goal = Goal {
     runs: options.confirming_runs,
@@ -319,104 +236,8 @@ pub fn recheck<E>(
   )
 
   runs_each = confirming_runs else earlier.counts.runs
-  if runs_each < 1 { fail SettingError.confirming_runs }
-  check_refutable(earlier.claimed, earlier.confidence, runs_each)
+  checks.check_recheck(earlier, runs_each)
 
   var runner = Runner.for_recheck(edit rng)
   report.judge_again(earlier, runner.count(noisy, earlier.pair, earlier.event, runs_each))
-}
-
-// Whether a perfect split of this many runs would refute the report's claim.
-spec fn are_enough(runs: Int, earlier: Report) -> Bool {
-  0 < runs <= Int.max_value()
-    and perfect_bound(earlier.claimed, earlier.confidence, runs) > earlier.claimed.epsilon
-}
-
-spec fn are_usable(claimed: Privacy, limits: Limits, options: Options) -> Bool {
-  claimed.epsilon.is_finite()
-    and claimed.epsilon >= 0.0
-    and claimed.delta >= 0.0
-    and claimed.delta < 1.0
-    and options.confidence > 0.0
-    and options.confidence < 1.0
-    and limits.is_valid()
-    and can_differ(options.neighbors, limits)
-    and (options.sizes.size > 0 or options.datasets.size > 0)
-    and (every size in options.sizes { size > 0 })
-    and are_records_usable(limits, options)
-    and options.confirming_runs > 0
-    and perfect_bound(claimed, options.confidence, options.confirming_runs) > claimed.epsilon
-    and most_bytes(limits, options) <= options.memory_limit
-    and options.search_runs >= search.fewest_runs(plan_for(limits, options).size)
-}
-
-spec fn are_records_usable(limits: Limits, options: Options) -> Bool {
-  is_within(options.values, limits) and every dataset in options.datasets {
-    dataset_pairs.is_usable(dataset, options.neighbors, limits)
-  }
-}
-
-// The bound of a function that gives the event in every run on one dataset, and none on the other.
-spec fn perfect_bound(claimed: Privacy, confidence: F64, runs: Int) -> F64 {
-  require 0 < runs <= Int.max_value(), 0.0 <= claimed.delta < 1.0, 0.0 < confidence < 1.0
-
-  counts = Counts { runs, first_hits: runs, second_hits: 0 }
-  leakage.lower_bound(counts, claimed.delta, confidence)
-}
-
-// Each test is written so that NaN fails it.
-fn check_settings(claimed: Privacy, limits: Limits, options: Options) fails SettingError {
-  if not (0.0 <= claimed.epsilon < F64.infinity()) { fail :epsilon }
-  if not (0.0 <= claimed.delta < 1.0) { fail :delta }
-  if not limits.is_valid() { fail :limits }
-  if not (0.0 < options.confidence < 1.0) { fail :confidence }
-  if options.sizes.is_empty() and options.datasets.is_empty() { fail :sizes }
-  if not options.sizes.all(size => size >= 1) { fail :sizes }
-  if options.confirming_runs < 1 { fail :confirming_runs }
-  check_records(limits, options)
-
-  bytes = most_bytes(limits, options)
-  if bytes > options.memory_limit {
-    fail :too_much_memory(bytes, FilledLists {
-      sizes: not options.sizes.is_empty(),
-      values: not options.values.is_empty(),
-      datasets: not options.datasets.is_empty(),
-    })
-  }
-}
-
-fn check_records(limits: Limits, options: Options) fails SettingError {
-  claim succeeds == are_records_usable(limits, options)
-  claim not fails SettingError.too_large_to_test
-    and not fails SettingError.too_few_confirming_runs(_, _)
-
-  if limits.find_disallowed(options.values) is some(at) { fail :bad_value(at) }
-  for source, dataset in options.datasets {
-    if limits.find_disallowed(dataset) is some(at) { fail :bad_record(source, at) }
-    if dataset.is_empty() and options.neighbors is :replace { fail :empty_dataset(source) }
-  }
-}
-
-fn plan_for(limits: Limits, options: Options) -> List<PlannedPair> {
-  claim if are_records_usable(limits, options) {
-    every planned in result { planned.pair.is_fair(options.neighbors, limits) }
-  }
-
-  plan.all_pairs(options.neighbors, limits, options.sizes, options.values, options.datasets)
-}
-
-// Refuses an audit that no function could fail, since its verdict would look like a pass.
-fn check_refutable(claimed: Privacy, confidence: F64, runs: Int) fails SettingError {
-  Privacy { epsilon, delta } = claimed
-  if leakage.can_refute(runs, epsilon, delta, confidence) { return }
-
-  fewest = leakage.fewest_runs_to_refute(epsilon, delta, confidence) else fail :too_large_to_test
-  fail :too_few_confirming_runs(fewest, leakage.detection_limit(runs, delta, confidence))
-}
-
-fn most_bytes(limits: Limits, options: Options) -> i128 {
-  trials = trial_values(limits, options.values)
-  memory.most_bytes(
-    options.neighbors, options.sizes, trials.size, options.datasets, options.search_runs,
-  )
 }
