@@ -17,6 +17,10 @@ import ./trial { trial_values }
 pub fn check_audit(claimed: Privacy, limits: Limits, options: Options) -> List<PlannedPair>
     fails SettingError {
   claim succeeds == are_usable(claimed, limits, options)
+  claim if fails SettingError.too_few_confirming_runs(fewest, limit) {
+    are_fewest(fewest, claimed, limits, options)
+      and identical(limit, perfect_bound(claimed, options.confidence, options.confirming_runs))
+  }
 
   check_ranges(claimed, limits, options)
   check_records(limits, options)
@@ -113,6 +117,13 @@ pub spec fn are_usable(claimed: Privacy, limits: Limits, options: Options) -> Bo
     and perfect_bound(claimed, options.confidence, options.confirming_runs) > claimed.epsilon
     and most_bytes(limits, options) <= options.memory_limit
     and options.search_runs >= search.fewest_runs(plan_for(limits, options).size)
+}
+
+// Whether these confirming runs would be accepted with the other settings, and one fewer wouldn't.
+pub spec fn are_fewest(runs: Int, claimed: Privacy, limits: Limits, options: Options) -> Bool {
+  1 <= runs <= 1_000_000_000_000
+    and are_usable(claimed, limits, Options { ..options, confirming_runs: runs })
+    and not are_usable(claimed, limits, Options { ..options, confirming_runs: runs - 1 })
 }
 
 spec fn are_records_usable(limits: Limits, options: Options) -> Bool {

@@ -11,13 +11,12 @@ pub module
 
 import random { Rng }
 import ./audit_options
-import ./checks { are_enough, are_usable, perfect_bound }
+import ./checks { are_enough, are_fewest, are_usable, perfect_bound }
 import ./events
 import ./leakage
 import ./neighboring
-import ./plan
 import ./ranges { Goal }
-import ./record_limits { is_within }
+import ./record_limits
 import ./report { Tried }
 import ./runs { Runner }
 import ./search
@@ -43,6 +42,8 @@ pub type FilledLists = setting_errors.FilledLists
 //
 // The bound assumes that the calls of `noisy` are independent, so it should keep nothing from one
 // to the next. If it fails, the audit stops with its failure.
+//
+// These claims are about what a caller gets. Those about the steps in between are in proved.stet.
 pub fn audit<E>(
   noisy: fn([F64], edit Rng) -> F64 fails E,
   claimed: Privacy,
@@ -57,14 +58,9 @@ pub fn audit<E>(
     fails and runs.run never called
   }
 
-  // Whenever there's a report, a perfect split of its runs would have been a violation.
-  claim if succeeds { result.detection_limit > claimed.epsilon }
-
   // The confirming runs that a refusal names are accepted, and one fewer isn't.
   claim if fails SettingError.too_few_confirming_runs(fewest, limit) {
-    are_usable(claimed, limits, Options { ..options, confirming_runs: fewest })
-      and not are_usable(claimed, limits, Options { ..options, confirming_runs: fewest - 1 })
-      and fewest <= 1_000_000_000_000
+    are_fewest(fewest, claimed, limits, options)
       and identical(limit, perfect_bound(claimed, options.confidence, options.confirming_runs))
   }
 
@@ -72,80 +68,31 @@ pub fn audit<E>(
     not are_usable(claimed, limits, Options { ..options, confirming_runs: 1_000_000_000_000 })
   }
 
-  // The function only sees datasets from pairs that differ by one record and keep to the limits.
-  claim before search.best_candidate(_, tried, _, _, _) {
-    every planned in tried { planned.pair.is_fair(options.neighbors, limits) }
-  }
-
-  claim before runs.run(_, dataset, _, _) { is_within(dataset, limits) }
-  claim if succeeds { result.pair.is_fair(options.neighbors, limits) }
-
-  // No two runs have the same stream of random numbers.
-  claim Runner.new.calls.size <= 1
-  claim before runs.run(_, _, seed, number) {
-    number == runs.run.calls.size and any Runner.new returned made { seed == made.seed }
-  }
-
-  // The seed is used up, so that the caller's next audit doesn't repeat this one's runs.
-  claim every Runner.new returned made { made.seed == runs.first_draw(old rng).number }
-  claim identical(rng, if Runner.new called { runs.first_draw(old rng).rest } else { old rng })
-
-  // The search aims at the caller's own claim, with the caller's own pairs, budget and confidence.
-  claim before search.best_candidate(_, tried, budget, goal, _) {
-    identical(
-      tried,
-      plan.all_pairs(options.neighbors, limits, options.sizes, options.values, options.datasets),
-    )
-      and budget == options.search_runs
-      and goal.runs == options.confirming_runs
-      and identical(goal.delta, claimed.delta)
-      and identical(goal.confidence, options.confidence)
-  }
-
-  claim if succeeds {
-    runs.run.calls.size <= options.search_runs + 2 * options.confirming_runs
-  }
-
-  // The search never gets as far as a recheck's streams, since no memory could hold so many runs.
-  claim before search.best_candidate(_, _, budget, _, _) { budget <= runs.first_recheck_number }
-
-  // The search is over before confirming starts, and only what it chose is confirmed, once.
-  claim Runner.count.calls.size <= 1
-  claim before Runner.sample { Runner.count never called }
-  claim before Runner.count(_, _, pair, event, _) {
-    last search.best_candidate returned chosen
-      and identical(chosen.pair, pair)
-      and identical(chosen.event, event)
-  }
-
-  // The report holds what was confirmed, and judges the caller's own claim.
-  claim if succeeds {
-    last Runner.count(_, _, pair, event, _) returned counts
-      and identical(result.pair, pair)
-      and identical(result.event, event)
-      and result.counts == counts
-  }
-
+  // The report judges the caller's own claim, which a perfect split of its runs would have refuted.
+  claim if succeeds { result.detection_limit > claimed.epsilon }
   claim if succeeds {
     identical(result.claimed, claimed)
       and identical(result.confidence, options.confidence)
       and result.counts.runs == options.confirming_runs
   }
 
-  // The report's source is on one side of its pair, exactly as the caller gave it.
+  // Its pair is fair, and its source is on one side, exactly as the caller gave it.
+  claim if succeeds { result.pair.is_fair(options.neighbors, limits) }
   claim if succeeds and result.source is some(source) {
     0 <= source < options.datasets.size
       and (identical(result.pair.first, options.datasets[source])
         or identical(result.pair.second, options.datasets[source]))
   }
 
-  // The report counts the pairs that were searched, and the runs that the search proves each got.
+  // It keeps to the caller's runs, and uses up one number, so that the next audit's runs are new.
   claim if succeeds {
-    last search.best_candidate(_, tried, _, _, _) returned _
-      and result.pairs_tried == tried.size
-      and result.runs_each >= 1
-      and result.runs_each == search.first_round_runs(tried.size, options.search_runs)
+    runs.run.calls.size <= options.search_runs + 2 * options.confirming_runs
   }
+
+  claim identical(
+    rng,
+    if are_usable(claimed, limits, options) { runs.first_draw(old rng).rest } else { old rng },
+  )
 
   pairs = checks.check_audit(claimed, limits, options)
   var runner = Runner.new(edit rng)

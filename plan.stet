@@ -62,5 +62,11 @@ pub fn all_pairs(
   }
 
   for planned in take made_up { tried.add(planned) }
+
+  // A fair pair shows that two datasets can differ.
+  prove if tried.pairs.size > 0 and tried.pairs[0].pair.is_fair(neighbors, limits) {
+    can_differ(neighbors, limits)
+  }
+
   tried.into_list()
 }
