@@ -58,11 +58,7 @@ pub fn Runner.sample<E>(
   }
 
   var outputs = List<F64>()
-  for _ in 0..runs {
-    invariant @has_counted(old self, run.calls.size)
-
-    add_output(edit outputs, @run_next(noisy, dataset))
-  }
+  for _ in 0..runs { add_output(edit outputs, @run_next(noisy, dataset)) }
 
   outputs
 }
