@@ -20,14 +20,13 @@ None.
 - Outputs and records are compared as numbers, so 0 and -0 are the same, and all NaNs are one output. A whole-number record of 0 may be given as -0, if the low limit is negative.
 - A dataset is a list. In a made-up pair, the record that differs is tried at its start and at its end, and the other records keep their order.
 - A made-up pair's other records are all halfway, spread evenly, or split between the two limits. Up to 10 of them are split in every way. More are all low, all high, or half and half.
-- The order of `values` makes no difference to a report.
+- The order of `values` makes no difference to a report. That of `sizes` or `datasets` can change the report for a given seed.
+- In a tie, my pairs and the made-up ones take turns, as does each dataset and each size. Until the search has seen any noise, the first place goes to a pair of mine if there is one, and then to the fewest records.
+- A function with no noise anywhere gets the detection limit if any pair shows its leak, however few the search runs.
 - A pair that's both made up and from a dataset of mine counts as mine. If both of its datasets are mine, its source is the earliest that has the other as a neighbor.
-- The memory check counts a pair each time that it might come up, since repeats are only found as the pairs are built. If `values` or `datasets` add pairs, it counts at least the search runs that all the pairs might need.
-- With `:replace`, limits that allow only one value are refused, since no two datasets could differ.
-- `search_runs` has to give each dataset one run in the search's first round. The error says how many that takes. That many may still be refused for memory.
+- The memory check counts a pair each time that it might come up, since repeats are only found as the pairs are built. If `values` or `datasets` add pairs, it counts at least the search runs that all the pairs might need. Otherwise the `search_runs` that a refusal names may then be refused for memory.
 - An audit is only refused as one that no function could fail if every other setting is good.
 - 10^12 only limits the number of confirming runs that a refusal names. A caller who asks for more is accepted, if those could refute the claim.
-- Two rechecks from the same seed get the same random numbers, even if one is of the other's report.
 - A recheck makes all its runs on the first dataset, and then those on the second. It isn't checked against `memory_limit`, since it keeps no outputs.
 - A text rounds a bound or a detection limit down to three places, unless that would hide that a report's bound exceeds the claim.
 - The report's text says "1 pair" and "1 run", and writes a position with no commas.
