@@ -1,6 +1,6 @@
 type Broken {}
 
-fn new_runner() -> Runner {
+pub fn new_runner() -> Runner {
   var rng = random.new(1)
   Runner.new(edit rng)
 }

@@ -1,5 +1,6 @@
 import ./neighboring { Pair }
 import ./origins { Origin }
+import ./runs { new_runner }
 
 const goal = Goal { runs: 10_000, delta: 0.0, confidence: 0.99 }
 
@@ -8,11 +9,6 @@ fn numbered_pairs(count: Size) -> List<PlannedPair> {
     pair: Pair { first: [], second: [F64(at)] },
     origin: Origin { source: at, group: 1 },
   })
-}
-
-fn new_runner() -> Runner {
-  var rng = random.new(1)
-  Runner.new(edit rng)
 }
 
 test "the one pair that leaks is found, with the likelier dataset first" {
